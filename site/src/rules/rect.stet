@@ -1,0 +1,54 @@
+// Rectangles on a flat face, in whole millimetres from its bottom left corner.
+
+pub data Rect { x: Int, y: Int, width: Int, height: Int }
+
+pub fn Rect.right(self) -> Int { @x + @width }
+
+pub fn Rect.top(self) -> Int { @y + @height }
+
+pub fn Rect.area(self) -> Int { @width * @height }
+
+pub fn Rect.short_side(self) -> Int { min(@width, @height) }
+
+// Whether it covers the square millimetre whose bottom left corner is at (x, y).
+pub spec fn Rect.covers(self, x: Int, y: Int) -> Bool {
+  @x <= x < @x + @width and @y <= y < @y + @height
+}
+
+// Rectangles that only share an edge are clear of each other.
+pub fn Rect.is_clear_of(self, other: Rect) -> Bool {
+  claim if result {
+    every x: Int {
+      every y: Int { not (@covers(x, y) and other.covers(x, y)) }
+    }
+  }
+
+  @right() <= other.x or other.right() <= @x or @top() <= other.y or other.top() <= @y
+}
+
+pub fn Rect.contains(self, other: Rect) -> Bool {
+  claim if result {
+    every x: Int {
+      every y: Int { @covers(x, y) or not other.covers(x, y) }
+    }
+  }
+
+  @x <= other.x and other.right() <= @right() and @y <= other.y and other.top() <= @top()
+}
+
+// The part that both rectangles cover, if there is one.
+pub fn Rect.overlap(self, other: Rect) -> Rect? {
+  (x, y) = (max(@x, other.x), max(@y, other.y))
+  (width, height) = (min(@right(), other.right()) - x, min(@top(), other.top()) - y)
+  if width <= 0 or height <= 0 { return none }
+  Rect { x, y, width, height }
+}
+
+test "rectangles that share only an edge don't overlap" {
+  square = Rect { x: 0, y: 0, width: 10, height: 10 }
+  beside = Rect { ..square, x: 10 }
+  across = Rect { x: 9, y: 4, width: 5, height: 20 }
+  expect square.is_clear_of(beside) and square.overlap(beside) is none
+  expect not square.is_clear_of(across) and not square.contains(across)
+  expect square.overlap(across) == Rect { x: 9, y: 4, width: 1, height: 6 }
+}
