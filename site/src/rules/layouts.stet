@@ -1,0 +1,91 @@
+// Proposes ways to lay pads on a face. Nothing here is trusted, since padding.stet checks each one.
+import ./rect { Rect }
+import ./room
+
+// Pads are cut to a multiple of this many millimetres, where there's room to.
+const cutting_step = 5
+
+// Pads stand this far in from an edge or an untouchable area, where there's room to.
+const inset = 15
+
+// Layouts that each come as near to `area` as they can, with the simplest to fit first.
+pub fn propose(face: Rect, zones: [Rect], least_side: Int, area: Int) -> List<List<Rect>> {
+  quarters = grid(face, 2, 2)
+  (columns, rows) = if face.width >= face.height { (2, 1) } else { (1, 2) }
+
+  var choices = List<List<Rect>>()
+  for regions in [quarters, grid(face, columns, rows), grid(face, rows, columns)] {
+    choices.push(regions.filter_map(region => room.largest_patch(region, zones, least_side)))
+  }
+
+  choices.push(quarters.flat_map(region => room.patches(region, zones, least_side)))
+  patches = room.patches(face, zones, least_side)
+  for count in 1..=patches.size { choices.push(patches[..count]) }
+
+  choices.map(sites => share_out(face, sites, least_side, area))
+}
+
+fn grid(face: Rect, columns: Int, rows: Int) -> List<Rect> {
+  var cells = List<Rect>()
+  for row in 0..rows {
+    for column in 0..columns {
+      (x, right) = (face.width * column / columns, face.width * (column + 1) / columns)
+      (y, top) = (face.height * row / rows, face.height * (row + 1) / rows)
+      cells.push(Rect { x, y, width: right - x, height: top - y })
+    }
+  }
+
+  cells
+}
+
+// Puts a pad on each site. They get equal shares, and the larger sites take what the smaller can't.
+fn share_out(face: Rect, sites: [Rect], least_side: Int, area: Int) -> List<Rect> {
+  var pads = List<Rect>(), wanted = area
+  for done, site in sites.sorted_by(it => it.area()) {
+    share = min(wanted / (sites.size - done), site.area())
+    wanted -= share
+    (width, height) = pad_size(site, least_side, share)
+    x = position(site.x, site.right(), width, face.width / 2)
+    y = position(site.y, site.top(), height, face.height / 2)
+    pads.push(Rect { x, y, width, height })
+  }
+
+  pads.sorted_by(pad => (-pad.top(), pad.x))
+}
+
+// The squarest pad of about this area that fits the site.
+fn pad_size(site: Rect, least_side: Int, area: Int) -> (Int, Int) {
+  if area >= site.area() { return (site.width, site.height) }
+  square_side = F64(area).sqrt().to_int_clamped(0, area)
+  short = to_cutting_step(square_side).clamp(least_side, site.short_side())
+  long = to_cutting_step(area / short).clamp(least_side, max(site.width, site.height))
+  if site.width >= site.height { (long, short) } else { (short, long) }
+}
+
+fn to_cutting_step(length: Int) -> Int { (length + cutting_step / 2) / cutting_step * cutting_step }
+
+// Where a pad starts along a site. One that can straddle the face's middle does, and the others
+// spread outward, which gives the object the widest stance.
+fn position(from: Int, to: Int, length: Int, middle: Int) -> Int {
+  margin = min(inset, (to - from - length) / 2)
+  (first, last) = (from + margin, to - length - margin)
+  if to <= middle { return first }
+  if from >= middle { return last }
+  (middle - length / 2).clamp(first, last)
+}
+
+// Whether the middle of the face is among the pads, so that the object won't rock off them. It is,
+// unless all their corners are to one side of some line through it.
+pub fn is_steady(face: Rect, pads: [Rect]) -> Bool {
+  corners = pads
+    .flat_map(pad => [
+      (pad.x, pad.y),
+      (pad.right(), pad.y),
+      (pad.x, pad.top()),
+      (pad.right(), pad.top()),
+    ])
+    .map(((x, y)) => (2 * x - face.width, 2 * y - face.height))
+    .filter(corner => corner != (0, 0))
+
+  not corners.is_empty() and corners.all(a => corners.any(b => a.0 * b.1 < a.1 * b.0))
+}

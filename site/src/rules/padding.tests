@@ -1,0 +1,71 @@
+import ./foam { Foam, Thickness }
+
+type Tens = Int where 0 <= it <= 60
+
+fn need(weight: Grams, zones: List<Rect> = []) -> Need {
+  face = Rect { x: 0, y: 0, width: 400, height: 600 }
+  Need { face, zones, weight, rating: foam.rating(:polyethylene, :mm50), thickness: 50 }
+}
+
+fn square(x: Int, y: Int, side: Int) -> Rect { Rect { x, y, width: side, height: side } }
+
+test "a clear face gets a pad at each corner" {
+  // 10 kg at 5 kPa takes 19,620 square millimetres, which is four squares of 70.
+  corners = [square(15, 515, 70), square(315, 515, 70), square(15, 15, 70), square(315, 15, 70)]
+  expect need(10_000).plan() == :padded(corners)
+}
+
+test "a pad moves aside for an untouchable corner" {
+  :padded(pads) = need(10_000, zones: [square(0, 0, 100)]).plan() else panic("it was flagged")
+  expect pads.size == 4 and pads.has(square(15, 115, 70))
+}
+
+test "a light object gets fewer pads, and then is flagged" {
+  expect need(2000).plan() == :padded([square(175, 535, 50), square(175, 15, 50)])
+
+  // One pad of 50 mm reaches 2.5 kPa at 637.1 g.
+  expect need(638).plan() == :padded([square(175, 275, 50)])
+  expect need(637).plan() == :flagged(:too_light)
+}
+
+test "a heavy object is padded until the whole face isn't enough" {
+  // 240,000 square millimetres reach 10 kPa at 244,648.3 g.
+  expect need(244_648).plan() is :padded(_)
+  expect need(244_649).plan() == :flagged(:too_heavy(240_000))
+}
+
+test "a border that's narrower than the foam is thick takes no pad" {
+  middle = Rect { x: 49, y: 49, width: 302, height: 502 }
+  expect need(10_000, zones: [middle]).plan() == :flagged(:no_patch)
+}
+
+test "pads that are all on one side aren't steady" {
+  face = need(10_000).face
+  expect layouts.is_steady(face, [square(0, 0, 50), square(350, 550, 50)])
+  expect layouts.is_steady(face, [square(175, 275, 50)])
+  expect not layouts.is_steady(face, [square(0, 0, 200), square(0, 400, 200)])
+  expect not layouts.is_steady(face, [])
+}
+
+test "a face is flagged only for a reason that's true" (
+  size: (Tens, Tens),
+  marks: List<(Tens, Tens, Tens, Tens)>,
+  heft: Tens,
+  kind: Foam,
+  thickness: Thickness,
+) {
+  face = Rect { x: 0, y: 0, width: 31 + size.0 * 11, height: 31 + size.1 * 11 }
+  zones =
+    marks.map(((x, y, w, h)) => Rect { x: x * 10, y: y * 10, width: w * 4 + 1, height: h * 4 + 1 })
+  weight = Grams(10 + heft.pow(3))
+  rating = foam.rating(kind, thickness)
+  match Need { face, zones, weight, rating, thickness: thickness.mm }.plan() {
+    :padded(pads) => expect pads.all(pad => zones.all(zone => pad.overlap(zone) is none))
+    :flagged(:no_patch) => expect room.largest_patch(face, zones, thickness.mm) is none
+    :flagged(:too_light) => expect foam.load(weight, thickness.mm.pow(2)) < F64(rating.low)
+    :flagged(:too_heavy(area)) => {
+      expect foam.load(weight, area) > F64(rating.high)
+      if zones.is_empty() { expect area == face.area() }
+    }
+  }
+}
