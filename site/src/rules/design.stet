@@ -1,0 +1,83 @@
+// All that the registrar enters. Everything else is worked out from a Design.
+import json { Json }
+import ./block { Block, Face }
+import ./foam { Foam, Grams, Thickness }
+import ./materials { InnerBox, Insulation, Plywood, Skids }
+import ./rect { Rect }
+
+// The search for clear room slows as areas are added, so there's a limit to them.
+pub const max_zones = 60
+
+pub type Length = Int where 10 <= it <= 5000, "Enter a whole number from 10 to 5,000 mm."
+pub type Offset = Int where 0 <= it <= 5000, "Enter a whole number from 0 to 5,000 mm."
+pub type Extent = Int where 1 <= it <= 5000, "Enter a whole number from 1 to 5,000 mm."
+pub type Opening = Int where 100 <= it <= 20_000, "Enter a whole number from 100 to 20,000 mm."
+pub type Hundredths = Decimal(2)
+pub type Kilograms = Hundredths where 0.01 <= it <= 1000, "Enter a weight from 0.01 to 1,000 kg."
+
+// An untouchable area, measured from the bottom left corner of its face.
+pub data Zone is Json {
+  key id: u32,
+  face: Face,
+  name: Text,
+  x: Offset,
+  y: Offset,
+  width: Extent,
+  height: Extent,
+}
+
+pub fn Zone.rect(self) -> Rect { Rect { x: @x, y: @y, width: @width, height: @height } }
+
+pub fn Zone.title(self) -> Text {
+  if @name.is_blank() { "Area {@id}" } else { @name }
+}
+
+// The picture on the object's front, which changes no figure.
+pub type Sketch = plain | clock | painting | relief | beetle
+
+// The object is taken to be a block, with its centre of gravity in the middle.
+pub data Object is Json {
+  name: Text,
+  width: Length,
+  depth: Length,
+  height: Length,
+  weight: Kilograms,
+  keeps_upright: Bool,
+  sketch: Sketch = :plain,
+  zones: List<Zone>,
+} where zones.size <= max_zones and Set.of(zones.map(zone => zone.id)).size == zones.size
+
+pub fn Object.title(self) -> Text {
+  if @name.is_blank() { "Untitled object" } else { @name }
+}
+
+pub fn Object.block(self) -> Block { Block.sized(@width, @depth, @height) }
+
+pub fn Object.grams(self) -> Grams { @weight.units * 10 }
+
+pub fn Object.zones_on(self, face: Face) -> List<Zone> { @zones.filter(zone => zone.face == face) }
+
+// What goes round the object. `face_foams` has the faces that don't use the main `foam`.
+pub data Packing is Json {
+  foam: Foam = :polyester,
+  face_foams: Map<Face, Foam> = Map(),
+  thickness: Thickness = :mm50,
+  inner_box: InnerBox = :foam_board,
+  insulation: Insulation = :mm25,
+  plywood: Plywood = :mm12,
+  skids: Skids = :forklift,
+}
+
+pub fn Packing.foam_for(self, face: Face) -> Foam { @face_foams.get(face) else @foam }
+
+pub data Door is Json { key id: u32, name: Text, width: Opening, height: Opening }
+
+pub fn Door.title(self) -> Text {
+  if @name.is_blank() { "Door {@id}" } else { @name }
+}
+
+// `trolley` is how far the crate rides above the floor.
+pub data Route is Json { doors: List<Door>, trolley: Offset = 0 }
+  where Set.of(doors.map(door => door.id)).size == doors.size
+
+pub data Design is Json { object: Object, packing: Packing, route: Route }

@@ -1,0 +1,75 @@
+// Builds outward from the object, one layer at a time.
+import ./block { Axis, Block, Span }
+import ./design { Object, Packing }
+import ./materials { batten_thickness }
+
+pub table Layer | label: Str {
+  object        | "Object"
+  pads          | "Foam pads"
+  inner_box     | "Inner box"
+  insulation    | "Insulation"
+  shell         | "Plywood shell"
+  battens       | "Battens"
+  skids         | "Skids"
+}
+
+// The space that's taken up once each layer is on.
+pub data Stack {
+  object: Block,
+  pads: Block,
+  inner_box: Block,
+  insulation: Block,
+  shell: Block,
+  outside: Block,
+}
+
+// What one layer adds to one dimension, counting both sides. The page lists these.
+pub fn added(object: Object, packing: Packing, layer: Layer, axis: Axis) -> Int {
+  match layer {
+    :object => object.block().length(axis)
+    :pads => 2 * packing.thickness.mm
+    :inner_box => 2 * packing.inner_box.mm
+    :insulation => 2 * packing.insulation.mm
+    :shell => 2 * packing.plywood.mm
+    :battens => if axis == :height { batten_thickness } else { 2 * batten_thickness }
+    :skids => if axis == :height { packing.skids.mm } else { 0 }
+  }
+}
+
+pub fn stack(object: Object, packing: Packing) -> Stack {
+  // The layers that are listed add up to the outside size exactly.
+  claim every axis: Axis {
+    result.outside.length(axis) == Layer.all.sum(layer => added(object, packing, layer, axis))
+  }
+
+  // The object and its pads fill the cavity, so that it's neither squeezed nor loose.
+  claim result.pads.x.length() == object.width + 2 * packing.thickness.mm
+  claim result.pads.y.length() == object.depth + 2 * packing.thickness.mm
+  claim result.pads.z.length() == object.height + 2 * packing.thickness.mm
+
+  pads = object.block().grown(packing.thickness.mm)
+  inner_box = pads.grown(packing.inner_box.mm)
+  insulation = inner_box.grown(packing.insulation.mm)
+  shell = insulation.grown(packing.plywood.mm)
+
+  // The base has skids in place of battens.
+  z = Span { from: shell.z.from - packing.skids.mm, to: shell.z.to + batten_thickness }
+  outside = Block { ..shell.grown(batten_thickness), z }
+  Stack { object: object.block(), pads, inner_box, insulation, shell, outside }
+}
+
+test "each layer is counted on both sides, but for the battens and skids" {
+  object = Object {
+    name: "Box",
+    width: 400,
+    depth: 300,
+    height: 600,
+    weight: 10,
+    keeps_upright: true,
+    zones: [],
+  }
+
+  // The pads, box, insulation and plywood come to 50 + 10 + 25 + 12 = 97 on each side.
+  outside = stack(object, Packing {}).outside
+  expect Axis.all.map(axis => outside.length(axis)) == [634, 534, 909]
+}
