@@ -1,0 +1,96 @@
+// Takes a crate through the doors on its route. It always goes through square to the opening.
+import ./block { Axis, Block }
+import ./design { Door, Route }
+
+// With less than this many millimetres to spare, there's no room for hands.
+const comfortable_spare = 50
+
+// Which of the crate's dimensions points up, and which spans the doorway.
+pub table Pose     | up: Axis | across: Axis | label: Str {
+  end_first        | :height  | :depth       | "Upright, end first"
+  front_first      | :height  | :width       | "Upright, front first"
+  on_end_edgeways  | :width   | :depth       | "On its end, lid first"
+  on_end_broadside | :width   | :height      | "On its end, front first"
+  flat_lid_first   | :depth   | :width       | "On its back, lid first"
+  flat_end_first   | :depth   | :height      | "On its back, end first"
+}
+
+pub fn Pose.is_tipped(self) -> Bool { @up != :height }
+
+// How the crate meets one door. The spare room is negative where the crate is too large.
+pub data Passage { door: Door, pose: Pose, spare_width: Int, spare_height: Int }
+
+pub fn Passage.spare(self) -> Int { min(@spare_width, @spare_height) }
+
+// A crate that's exactly the size of the opening would jam.
+pub fn Passage.fits(self) -> Bool { @spare() > 0 }
+
+pub type Verdict = clear | tight | tipped | blocked
+
+pub fn Passage.verdict(self) -> Verdict {
+  if not @fits() { return :blocked }
+  if @pose.is_tipped() { return :tipped }
+  if @spare() < comfortable_spare { :tight } else { :clear }
+}
+
+spec fn goes_through(crate: Block, trolley: Int, door: Door, up: Axis, across: Axis) -> Bool {
+  up != across and crate.length(across) < door.width and crate.length(up) + trolley < door.height
+}
+
+fn attempt(crate: Block, trolley: Int, door: Door, pose: Pose) -> Passage {
+  spare_width = door.width - crate.length(pose.across)
+  spare_height = door.height - trolley - crate.length(pose.up)
+  Passage { door, pose, spare_width, spare_height }
+}
+
+fn roomier(take a: Passage, take b: Passage) -> Passage {
+  if (b.spare(), b.spare_width) > (a.spare(), a.spare_width) { b } else { a }
+}
+
+// The best way through a door, or the nearest miss.
+fn pass(crate: Block, keeps_upright: Bool, trolley: Int, door: Door) -> Passage {
+  spec fits_upright = any across: Axis { goes_through(crate, trolley, door, :height, across) }
+  spec fits_somehow = any up: Axis {
+    any across: Axis { goes_through(crate, trolley, door, up, across) }
+  }
+
+  claim if keeps_upright or fits_upright { result.pose.up == :height }
+  claim result.fits() == goes_through(crate, trolley, door, result.pose.up, result.pose.across)
+
+  // A door is called blocked only if no way that's allowed gets the crate through.
+  claim if not result.fits() { not fits_upright and (keeps_upright or not fits_somehow) }
+
+  upright =
+    roomier(attempt(crate, trolley, door, :end_first), attempt(crate, trolley, door, :front_first))
+  if keeps_upright or upright.fits() { return upright }
+
+  on_end = roomier(
+    attempt(crate, trolley, door, :on_end_edgeways),
+    attempt(crate, trolley, door, :on_end_broadside),
+  )
+  flat = roomier(
+    attempt(crate, trolley, door, :flat_lid_first),
+    attempt(crate, trolley, door, :flat_end_first),
+  )
+  roomier(upright, roomier(on_end, flat))
+}
+
+pub fn travel(crate: Block, keeps_upright: Bool, route: Route) -> List<Passage> {
+  claim result.size == route.doors.size
+  claim every at, passage in result { passage.door == route.doors[at] }
+  claim if keeps_upright {
+    every passage in result { passage.pose.up == :height }
+  }
+
+  route.doors.map(door => pass(crate, keeps_upright, route.trolley, door))
+}
+
+// Of doors that tie, this is the one that the crate comes to first.
+pub fn tightest(passages: [Passage]) -> Passage? {
+  claim (result is none) == passages.is_empty()
+  claim if result is some(found) {
+    passages.has(found) and every other in passages { found.spare() <= other.spare() }
+  }
+
+  passages.min_by(passage => passage.spare())
+}

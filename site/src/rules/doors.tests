@@ -1,0 +1,34 @@
+import ./design { Opening }
+
+const tall = Block.sized(1200, 700, 2100)
+
+fn door(width: Opening, height: Opening, id: u32 = 1) -> Door {
+  Door { id, name: "", width, height }
+}
+
+test "a crate goes through with its narrow side across the door" {
+  passage = pass(tall, true, 0, door(1500, 2200))
+  expect (passage.pose, passage.spare_width, passage.spare_height) == (:end_first, 800, 100)
+  expect pass(Block.sized(700, 1200, 2100), true, 0, door(900, 2200)).pose == :front_first
+}
+
+test "a low door blocks a keep-upright crate, and another is tipped" {
+  blocked = pass(tall, true, 0, door(900, 2000))
+  expect (blocked.verdict(), blocked.spare()) == (:blocked, -100)
+  tipped = pass(tall, false, 0, door(900, 2000))
+  expect (tipped.verdict(), tipped.pose, tipped.spare()) == (:tipped, :on_end_edgeways, 200)
+  expect pass(tall, false, 0, door(1300, 800)).pose == :flat_lid_first
+}
+
+test "an exact fit is blocked, and under 50 mm is tight" {
+  verdicts = [700, 701, 749, 750].map(width => pass(tall, true, 0, door(width, 2500)).verdict())
+  expect verdicts == [:blocked, :tight, :tight, :clear]
+}
+
+test "the trolley takes headroom" { expect pass(tall, true, 150, door(900, 2200)).spare() == -50 }
+
+test "the tightest door needn't be the narrowest, and a tie goes to the first" {
+  route = Route { doors: [door(800, 2500), door(2000, 2130, id: 2), door(730, 3000, id: 3)] }
+  expect tightest(travel(tall, true, route))?.door.id == 2
+  expect tightest([]) is none
+}
