@@ -20,13 +20,13 @@ pub type Padding = padded(List<Rect>) | flagged(Flag)
 pub fn total_area(pads: [Rect]) -> Int { pads.sum(pad => pad.width * pad.height) }
 
 // No square millimetre is under both a pad and an untouchable area.
-pub spec fn keeps_off(pads: [Rect], zones: [Rect]) -> Bool {
+spec fn keeps_off(pads: [Rect], zones: [Rect]) -> Bool {
   every pad in pads {
     every zone in zones { share_nothing(pad, zone) }
   }
 }
 
-spec fn share_nothing(a: Rect, b: Rect) -> Bool {
+pub spec fn share_nothing(a: Rect, b: Rect) -> Bool {
   every x: Int {
     every y: Int { not (a.covers(x, y) and b.covers(x, y)) }
   }

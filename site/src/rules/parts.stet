@@ -1,0 +1,85 @@
+// Every piece of a crate, in its place. The drawings, the weights and the cutting list all come
+// from these, so they can't disagree.
+import ./block { Block, Face }
+import ./design { Packing }
+import ./foam { Foam }
+import ./layers { Layer, Stack }
+import ./materials { Material, batten_thickness, batten_width, skid_width }
+import ./rect { Rect }
+
+// A frame gets one more upright, and the base one more skid, for each of these lengths.
+const batten_spacing = 900
+const skid_spacing = 1200
+
+pub type Stock = soft(Foam) | rigid(Material)
+
+pub fn Stock.label(self) -> Text {
+  match self {
+    :soft(kind) => kind.label
+    :rigid(material) => material.label
+  }
+}
+
+pub fn Stock.density(self) -> Int {
+  match self {
+    :soft(kind) => kind.density
+    :rigid(material) => material.density
+  }
+}
+
+pub data Part { layer: Layer, face: Face, stock: Stock, block: Block }
+
+// Everything outside the pads.
+pub fn casing(stack: Stack, packing: Packing) -> List<Part> {
+  var parts = List<Part>()
+  if packing.inner_box.material is some(material) {
+    parts += panels(:inner_box, material, stack.pads, packing.inner_box.mm)
+  }
+
+  if packing.insulation != :without {
+    parts += panels(:insulation, :polystyrene, stack.inner_box, packing.insulation.mm)
+  }
+
+  parts += panels(:shell, :plywood, stack.insulation, packing.plywood.mm)
+  parts += Face.all.filter(face => face != :bottom).flat_map(face => battens(stack.shell, face))
+  if packing.skids != :without { parts += skids(stack.shell, packing.skids.mm) }
+  parts
+}
+
+fn panels(layer: Layer, material: Material, inside: Block, thickness: Int) -> List<Part> {
+  inside.walls(thickness)
+    .map(((face, wall)) => Part { layer, face, stock: :rigid(material), block: wall })
+}
+
+// A frame of two rails with uprights between them. The frames lap each other as the panels do.
+fn battens(shell: Block, face: Face) -> List<Part> {
+  outline = shell.wall_outline(face, batten_thickness)
+  width = min(batten_width, outline.short_side() / 4)
+  rail = Rect { ..outline, height: width }
+  between_rails = Rect { ..outline, y: outline.y + width, height: outline.height - 2 * width }
+
+  var frame: List<Rect> = [rail, Rect { ..rail, y: between_rails.top() }]
+  frame += strips(between_rails, width, batten_spacing)
+  frame.map(strip => timber(:battens, face, shell.slab(face, strip, batten_thickness)))
+}
+
+// Skids run from front to back, so that forks go in from the front.
+fn skids(shell: Block, height: Int) -> List<Part> {
+  base = shell.outline(:bottom)
+  runners = strips(base, min(skid_width, base.width / 4), skid_spacing)
+  runners.map(strip => timber(:skids, :bottom, shell.slab(:bottom, strip, height)))
+}
+
+fn timber(layer: Layer, face: Face, piece: Block) -> Part {
+  Part { layer, face, stock: :rigid(:pine), block: piece }
+}
+
+// A strip up each side of an area, and any others spaced evenly between them.
+fn strips(area: Rect, width: Int, spacing: Int) -> List<Rect> {
+  gaps = 1 + area.width / spacing
+  List.filled_by(gaps + 1, at => Rect {
+    ..area,
+    x: area.x + (area.width - width) * at / gaps,
+    width,
+  })
+}
