@@ -20,6 +20,14 @@ pub fn Stock.label(self) -> Text {
   }
 }
 
+// A name for the style sheet.
+pub fn Stock.code(self) -> Literal {
+  match self {
+    :soft(kind) => kind.name
+    :rigid(material) => material.name
+  }
+}
+
 pub fn Stock.density(self) -> Int {
   match self {
     :soft(kind) => kind.density
