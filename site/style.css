@@ -52,3 +52,27 @@ svg .paint-zone { fill: url(#hatching); stroke: var(--untouchable); stroke-width
 .sliders { display: flex; gap: 1.5rem }
 .sliders label { display: flex; flex: 1; gap: 0.6rem; align-items: center; white-space: nowrap }
 .sliders input { flex: 1; width: 0; min-width: 0 }
+
+/* The figures and the findings */
+
+.result { display: grid; gap: 0.75rem }
+.result h2 { display: flex; gap: 1rem; align-items: center; justify-content: space-between; font-size: 1.3rem; font-style: italic; font-weight: 400; overflow-wrap: anywhere }
+.stencil { padding: 0.2rem 0.5rem; border: 2px solid; color: var(--untouchable); font: 700 0.75rem var(--font-sans); letter-spacing: 0.08em; text-transform: uppercase; white-space: nowrap }
+.figures { display: flex; flex-wrap: wrap; gap: 0.75rem 1.5rem; justify-content: space-between; margin: 0; padding-top: 0.75rem; border-top: 1px solid var(--rule) }
+.figures dt { color: var(--muted-foreground); font-size: 0.72rem; font-weight: 600; letter-spacing: 0.06em; text-transform: uppercase }
+.figures dd { margin: 0; font-size: 0.82rem; overflow-wrap: anywhere }
+.figures dt + dd { font: 700 1.35rem/1.35 var(--font-heading); font-variant-numeric: lining-nums }
+.findings { display: grid; gap: 0.35rem; margin: 0; padding: 0; list-style: none }
+.findings li { display: flex; gap: 0.6rem; align-items: center; padding: 0.55rem 0.75rem; border-radius: var(--radius); background: color-mix(in srgb, var(--tone) 11%, white) }
+.findings p { flex: 1; margin: 0; overflow-wrap: anywhere }
+.findings svg, .findings strong { flex: none; color: var(--tone) }
+.is-sound { --tone: var(--good) }
+.is-warning { --tone: var(--caution) }
+.is-danger { --tone: var(--untouchable) }
+
+/* The forms */
+
+.bench { border: 1px solid var(--rule); border-radius: 12px; background: #fffefb }
+.fields { display: grid; grid-template-columns: repeat(4, minmax(0, 1fr)); gap: 0.75rem }
+.fields .triple { grid-column: span 3 }
+.fields :is(input, select) { width: 100%; min-width: 0 }

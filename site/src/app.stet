@@ -1,21 +1,55 @@
 // A crate configurator for museum registrars.
-import ./examples
-import ./rules/crate
+import widgets/shortcuts { Command }
+import widgets/tooltips
 import ./views/cutaway_view { Cutaway, Hatching }
+import ./views/object_step { ObjectStep }
+import ./views/summary { Figures, Findings }
+import ./views/toolbar { Toolbar }
+import ./workshop
+
+type Shortcut = undo | redo
+
+const commands = [
+  Command { id: Shortcut.undo, label: "Undo", keys: "mod+z" },
+  Command { id: Shortcut.redo, label: "Redo", keys: "mod+shift+z" },
+]
 
 view Page() {
-  <div class="app light">
-    <Hatching/>
+  var listener = shortcuts.Listener()
+
+  fn press(key: KeyEvent) {
+    match @listener.press(key, commands) else return {
+      :undo => workshop.step_back()
+      :redo => workshop.step_forward()
+    }
+  }
+
+  <div class="app light" on.keydown={press(event)}>
     <header class="masthead">
       <hgroup>
         <h1>"Museum Travel Crate"</h1>
         <p>"Built outward from the object, and checked at every door."</p>
       </hgroup>
+      <Toolbar/>
     </header>
+    if workshop.is_save_unreadable {
+      <p class="alert warning" role="alert">
+        "The saved design couldn't be read, so this is an example."
+      </p>
+    }
     <main>
       <section class="result" aria-label="The crate">
-        <Cutaway of={crate.build(examples.clock)}/>
+        <h2>
+          {workshop.plan.object.title()}
+          if workshop.plan.object.keeps_upright { <span class="stencil">"↑↑ This way up"</span> }
+        </h2>
+        <Cutaway of={workshop.built}/>
+        <Figures of={workshop.built}/>
+        <Findings of={workshop.built}/>
       </section>
+      <section class="bench" aria-label="The design"><ObjectStep/></section>
     </main>
+    <Hatching/>
+    <tooltips.Tooltips/>
   </div>
 }

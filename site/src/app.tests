@@ -1,4 +1,7 @@
 import test_tabs { css, open_tab }
+import ./helpers {
+  enter, enter_worked_example, gross_weight, headlines, outside_size, tightest_door,
+}
 
 with test_tabs
 
@@ -22,4 +25,73 @@ test "a closed crate has six whole panels, and an open one a notched lid" {
   expect tab.count(css(".cutaway .paint-plywood")) == 6 * 3 + 2
   tab.type("Cut open", "0")
   expect tab.count(css(".cutaway .paint-plywood")) == 6 * 3
+}
+
+test "the figures follow the object" {
+  tab = open_tab("/")
+  expect tab.texts(css(".findings p"))
+    == ["All six faces are padded within range, and it passes every door upright."]
+  enter_worked_example(tab)
+  expect outside_size(tab) == "634 × 534 × 909 mm"
+  expect gross_weight(tab) == ["41.94 kg", "31.94 kg empty"]
+  expect tightest_door(tab) == ["Store room", "286 mm to spare in width"]
+  expect headlines(tab) == ["Loose veneer runs off the right face."]
+}
+
+test "a size or a weight that can't be is refused" {
+  (label, text) = each(
+    ("Width, mm", "0"),
+    ("Width, mm", ""),
+    ("Depth, mm", "9999"),
+    ("Weight, kg", "0"),
+    ("Weight, kg", "a lot"),
+  )
+  tab = open_tab("/")
+  enter(tab, label, text)
+  expect outside_size(tab) == "654 × 514 × 949 mm" and tab.is_disabled("Undo")
+}
+
+test "the faces that are too small for a heavy object are flagged" {
+  tab = open_tab("/")
+
+  // 110 kg needs 1,079 cm². The bottom has 42 × 28 = 1,176, and the handle takes 160 from the top.
+  enter(tab, "Weight, kg", "110")
+  expect tab.texts(css(".findings p")) == [
+    "Top can't be padded. Polyethylene 35 needs 1,079 cm² to carry this weight, and room was found for only 1,016 cm².",
+  ]
+}
+
+test "a change can be undone and redone, and outlasts a reload" {
+  tab = open_tab("/")
+  enter(tab, "Width, mm", "500")
+  tab.click("Undo")
+  expect tab.value("Width, mm") == "420" and tab.is_disabled("Undo")
+  tab.press("ctrl+shift+z")
+  tab.reload()
+  expect outside_size(tab) == "734 × 514 × 949 mm"
+}
+
+test "two tabs share the design, and neither can undo the other's work" {
+  (first, second) = (open_tab("/"), open_tab("/"))
+  enter(first, "Width, mm", "500")
+  first.type("Height, mm", "700")
+  enter(second, "Depth, mm", "300")
+  expect first.is_disabled("Undo")
+  first.press("enter")
+  expect outside_size(first) == "734 × 534 × 1,009 mm"
+    and outside_size(second) == outside_size(first)
+}
+
+test "the page still works when the browser won't save" {
+  tab = open_tab("/")
+  tab.set_storage_full(true)
+  enter(tab, "Width, mm", "500")
+  enter(tab, "Depth, mm", "300")
+  expect outside_size(tab) == "734 × 534 × 949 mm"
+}
+
+test "a damaged save is reported" {
+  tab = open_tab("/")
+  tab.store(:local, "design", "[1, 2")
+  expect tab.is_visible("The saved design couldn't be read, so this is an example.")
 }

@@ -1,0 +1,62 @@
+// The object's size and weight.
+import ../rules/design { Sketch }
+import ../workshop { change }
+
+table sketch_label(sketch: Sketch) -> Str {
+  :plain    => "A plain block"
+  :clock    => "A clock"
+  :painting => "A painting"
+  :relief   => "A relief"
+  :beetle   => "A specimen case"
+}
+
+pub view ObjectStep() {
+  live object = workshop.plan.object
+
+  <div class="fields">
+    <label class="triple">
+      "Name" <input value={@object.name} on.change={change(it => it.object.name = value)}/>
+    </label>
+    <label>
+      "Drawn as"
+      <select value={@object.sketch} on.change={change(it => it.object.sketch = value)}>
+        for sketch in Sketch.all {
+          <option value={sketch.name}>{sketch_label(sketch)}</option>
+        }
+      </select>
+    </label>
+    <label>
+      "Width, mm"
+      <input type="number" value={@object.width} on.change={change(it => it.object.width = value)}/>
+    </label>
+    <label>
+      "Depth, mm"
+      <input type="number" value={@object.depth} on.change={change(it => it.object.depth = value)}/>
+    </label>
+    <label>
+      "Height, mm"
+      <input
+        type="number"
+        value={@object.height}
+        on.change={change(it => it.object.height = value)}
+      />
+    </label>
+    <label>
+      "Weight, kg"
+      <input
+        inputmode="decimal"
+        value={@object.weight}
+        on.change={change(it => it.object.weight = value)}
+      />
+    </label>
+  </div>
+  <label>
+    <input
+      type="checkbox"
+      role="switch"
+      checked={@object.keeps_upright}
+      on.change={change(it => it.object.keeps_upright = checked)}
+    />
+    "Keep upright"
+  </label>
+}

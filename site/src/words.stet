@@ -1,0 +1,55 @@
+// How figures and findings are put into words.
+import ./rules/block { Axis, Block }
+import ./rules/crate { Cushion }
+import ./rules/design { Hundredths }
+import ./rules/doors { Passage }
+import ./rules/foam { Rating }
+import ./rules/padding { Flag }
+
+pub fn mm(length: Int) -> Text { "{length.with_commas()} mm" }
+
+pub fn by(lengths: [Int]) -> Text { lengths.map(it => it.with_commas()).join(" × ") }
+
+pub fn size(of: Block) -> Text { by(Axis.all.map(axis => of.length(axis))) }
+
+pub fn kg(weight: Hundredths) -> Text {
+  "{(weight.units / 100).with_commas()}.{(weight.units % 100).zero_pad(2)} kg"
+}
+
+pub fn square_cm(square_mm: Int) -> Text { "{((square_mm + 50) / 100).with_commas()} cm²" }
+
+pub fn kpa(pascals: F64) -> Text { "{(pascals / 1000.0).to_fixed(2)} kPa" }
+
+// A whole number of pascals, in kilopascals with no trailing zeros.
+pub fn short_kpa(pascals: Int) -> Text {
+  places = if pascals % 1000 == 0 { 0 } else if pascals % 100 == 0 { 1 } else { 2 }
+  (F64(pascals) / 1000.0).to_fixed(places)
+}
+
+pub fn range(rating: Rating) -> Text { "{short_kpa(rating.low)}–{short_kpa(rating.high)} kPa" }
+
+pub fn clearance(passage: Passage) -> Text {
+  way = if passage.spare_width <= passage.spare_height { "width" } else { "height" }
+  if passage.fits() { return "{mm(passage.spare())} to spare in {way}" }
+  if passage.spare() == 0 {
+    "nothing to spare in {way}"
+  } else {
+    "{mm(-passage.spare())} short in {way}"
+  }
+}
+
+pub fn why_flagged(cushion: Cushion, flag: Flag) -> Text {
+  need = cushion.need
+  match flag {
+    :no_patch => "No clear patch is {mm(need.thickness)} each way, and a narrower pad would buckle."
+    :too_light =>
+      "The object is too light to compress even the smallest pad of {cushion.foam.label}."
+    :too_heavy(room) => {
+      wanted = square_cm(need.rating.least_area(need.weight))
+      "{cushion.foam.label} needs {wanted} to carry this weight, and room was found for only {square_cm(room)}."
+    }
+  }
+}
+
+expect kg(1204.05) == "1,204.05 kg"
+expect range(foam.rating(:polyether, :mm100)) == "0.35–1.8 kPa"

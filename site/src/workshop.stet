@@ -1,0 +1,36 @@
+// The design that's being worked on. It's saved in the browser after each change.
+import storage
+import extra/undo
+import ./examples
+import ./rules/crate
+import ./rules/design { Design }
+
+var history = undo.History<Design>.new(max_steps: 200)
+
+// Undo mustn't take back what was done in another tab.
+live store = storage.slot("design", examples.clock, on.outside_change: @history.clear())
+
+pub live plan = @store.value
+pub live built = crate.build(@plan)
+pub live can_undo = @history.can_undo()
+pub live can_redo = @history.can_redo()
+pub live is_save_unreadable = @store.is_unreadable
+
+// Makes a change as one step that can be undone.
+pub fn change(make_change: fn(edit Design)) {
+  var changed = copy @plan
+  make_change(edit changed)
+  if changed == @plan { return }
+  @history.record(@plan)
+  @store.set(changed)
+}
+
+pub fn step_back() {
+  var earlier = copy @plan
+  if @history.undo(edit earlier) { @store.set(earlier) }
+}
+
+pub fn step_forward() {
+  var later = copy @plan
+  if @history.redo(edit later) { @store.set(later) }
+}
