@@ -76,3 +76,28 @@ svg .paint-zone { fill: url(#hatching); stroke: var(--untouchable); stroke-width
 .fields { display: grid; grid-template-columns: repeat(4, minmax(0, 1fr)); gap: 0.75rem }
 .fields .triple { grid-column: span 3 }
 .fields :is(input, select) { width: 100%; min-width: 0 }
+.bench h3 { font-size: 1.15rem }
+.halves { display: grid; grid-template-columns: repeat(auto-fit, minmax(min(17rem, 100%), 1fr)); gap: 1rem; align-items: start }
+
+/* The faces */
+
+.face { fill: #ebe3d3; stroke: #6d6250 }
+.face.flagged { fill: #fbe3dc; stroke: var(--untouchable); stroke-width: 2; stroke-dasharray: 5 3 }
+.note { fill: var(--muted-foreground); font-size: 12px; text-anchor: middle }
+.face-picker { display: grid; grid-template-columns: repeat(6, minmax(0, 1fr)); gap: 0.4rem }
+.face-picker button { display: grid; gap: 0.15rem; justify-items: center; padding: 0.4rem 0.2rem 0.25rem; border: 1px solid var(--rule); border-radius: var(--radius) }
+.face-picker button > span { display: flex; gap: 0.2rem; align-items: center; font-size: 0.82rem }
+.face-picker [aria-pressed="true"] { border-color: var(--primary); background: #e9f1f5; box-shadow: 0 0 0 1px var(--primary) }
+.thumbnail { width: 100%; height: 3.5rem }
+.face-editor { display: block; width: 100%; outline: none; cursor: crosshair; touch-action: none; user-select: none }
+.face-editor :is(.paint-zone, .zone-number) { cursor: move }
+.zone-number circle { fill: var(--untouchable) }
+.zone-number text { fill: white; font-size: 12px; font-weight: 700; text-anchor: middle }
+.zones { display: grid; gap: 1rem; justify-items: start; padding-top: 1rem; outline: none }
+.zone { display: grid; gap: 0.35rem }
+.zone header { display: flex; gap: 0.4rem; align-items: center }
+.zone header input { flex: 1; min-width: 0 }
+.zone b { width: 1.4rem; border-radius: 50%; background: var(--untouchable); color: white; font-size: 0.78rem; line-height: 1.4rem; text-align: center }
+.zone .fields { gap: 0.35rem }
+.zone label { gap: 0.1rem; color: var(--muted-foreground); font-size: 0.78rem }
+.zone label input { padding-inline: 0.5rem 0.1rem }

@@ -29,7 +29,7 @@ pub data Zone is Json {
 pub fn Zone.rect(self) -> Rect { Rect { x: @x, y: @y, width: @width, height: @height } }
 
 pub fn Zone.title(self) -> Text {
-  if @name.is_blank() { "Area {@id}" } else { @name }
+  if @name.is_blank() { "Unnamed area" } else { @name }
 }
 
 // The picture on the object's front, which changes no figure.
@@ -57,6 +57,16 @@ pub fn Object.grams(self) -> Grams { @weight.units * 10 }
 
 pub fn Object.zones_on(self, face: Face) -> List<Zone> { @zones.filter(zone => zone.face == face) }
 
+pub fn Object.has_room_for_zone(self) -> Bool { @zones.size < max_zones }
+
+// Does nothing if the object has all the areas that it can.
+pub fn Object.add_zone(edit self, face: Face, area: Rect) {
+  if not @has_room_for_zone() { return }
+  Rect { x, y, width, height } = area
+  id = unused_id(@zones.map(zone => zone.id))
+  @zones.push(Zone { id, face, name: "", x, y, width, height })
+}
+
 // What goes round the object. `face_foams` has the faces that don't use the main `foam`.
 pub data Packing is Json {
   foam: Foam = :polyester,
@@ -81,3 +91,9 @@ pub data Route is Json { doors: List<Door>, trolley: Offset = 0 }
   where Set.of(doors.map(door => door.id)).size == doors.size
 
 pub data Design is Json { object: Object, packing: Packing, route: Route }
+
+fn unused_id(used: [u32]) -> u32 {
+  var id: u32 = 1
+  while used.has(id) { id += 1 }
+  id
+}

@@ -1,6 +1,7 @@
 // The object's size and weight.
 import ../rules/design { Sketch }
 import ../workshop { change }
+import ./zones { Zones }
 
 table sketch_label(sketch: Sketch) -> Str {
   :plain    => "A plain block"
@@ -59,4 +60,5 @@ pub view ObjectStep() {
     />
     "Keep upright"
   </label>
+  <Zones/>
 }

@@ -1,0 +1,97 @@
+// The object's untouchable areas, a face at a time.
+import icons { Icon }
+import ../rules/design { Zone, max_zones }
+import ../rules/rect { Rect }
+import ../selection
+import ../workshop
+import ./face_editor { FaceEditor }
+import ./faces { FacePicker }
+
+pub view Zones() {
+  live face = selection.face
+  live object = workshop.plan.object
+  live zones = @object.zones_on(@face)
+
+  fn add_in_middle() {
+    (chosen, outline) = (@face, @object.block().outline(@face))
+    (width, height) = (outline.width / 3, outline.height / 3)
+    workshop.change(it => it.object.add_zone(chosen, Rect { x: width, y: height, width, height }))
+  }
+
+  <hgroup>
+    <h3>"Untouchable areas"</h3>
+    <p>"Drag on a face to mark an area, or drag an area to move it. The pads make way."</p>
+  </hgroup>
+  <FacePicker/>
+  <div class="halves">
+    <FaceEditor key={@face} face={@face}/>
+    <div class="zones" tabindex="-1">
+      for at, zone in @zones { <ZoneFields zone={zone} number={at + 1}/> }
+      if @zones.is_empty() {
+        <p class="muted">"Pads may rest anywhere on the {@face.name} face."</p>
+      }
+      <button disabled={not @object.has_room_for_zone()} on.click={add_in_middle()}>
+        <Icon name={icons.plus}/>"Add an area"
+      </button>
+      if not @object.has_room_for_zone() {
+        <p class="danger">
+          "No more can be marked, since an object can have at most {max_zones} areas."
+        </p>
+      }
+    </div>
+  </div>
+}
+
+fn change(id: u32, make_change: fn(edit Zone)) {
+  workshop.change(it => {
+    if edit it.object.zones.first_where(other => other.id == id) is some(zone) {
+      make_change(edit zone)
+    }
+  })
+}
+
+view ZoneFields(zone: Zone, number: Int) {
+  fn remove() {
+    workshop.change(it => it.object.zones.retain(other => other.id != zone.id))
+  }
+
+  <div class="zone" role="group" aria-label={zone.title()}>
+    <header>
+      <b>"{number}"</b>
+      <input
+        aria-label="Name of area {number}"
+        placeholder="What's here?"
+        value={zone.name}
+        on.change={change(zone.id, it => it.name = value)}
+      />
+      <button class="ghost icon" aria-label="Remove {zone.title()}" on.click={remove()}>
+        <Icon name={icons.x}/>
+      </button>
+    </header>
+    <div class="fields">
+      <label>
+        "Across"
+        <input type="number" value={zone.x} on.change={change(zone.id, it => it.x = value)}/>
+      </label>
+      <label>
+        "Up" <input type="number" value={zone.y} on.change={change(zone.id, it => it.y = value)}/>
+      </label>
+      <label>
+        "Wide"
+        <input
+          type="number"
+          value={zone.width}
+          on.change={change(zone.id, it => it.width = value)}
+        />
+      </label>
+      <label>
+        "High"
+        <input
+          type="number"
+          value={zone.height}
+          on.change={change(zone.id, it => it.height = value)}
+        />
+      </label>
+    </div>
+  </div>
+}

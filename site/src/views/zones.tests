@@ -1,0 +1,79 @@
+import test_tabs { BrowserTab, css, open_tab }
+import ../helpers { enter, headlines }
+
+with test_tabs
+
+const editor = ".face-editor"
+
+// The clock's back is 420 × 640 mm, and is drawn at half a unit to the millimetre.
+fn point_on_back(tab: BrowserTab, x: F64, y: F64) {
+  tab.point_at(css(editor), 75.0 + x / 2.0, 340.0 - y / 2.0)
+}
+
+fn open_back() -> BrowserTab {
+  tab = open_tab("/")
+  tab.resize(1400, 1000)
+  tab.click("Back")
+  tab
+}
+
+fn start_drag(tab: BrowserTab, from: (F64, F64), to: (F64, F64)) {
+  point_on_back(tab, from.0, from.1)
+  tab.pointer_down()
+  point_on_back(tab, to.0, to.1)
+}
+
+fn measurements(tab: BrowserTab) -> List<Text> {
+  ["Across", "Up", "Wide", "High"].map(it => tab.value(it))
+}
+
+test "a drag marks an area, and another moves it as far as the edge" {
+  tab = open_back()
+  start_drag(tab, (120.0, 100.0), (-40.0, -20.0))
+  tab.pointer_up()
+  expect measurements(tab) == ["0", "0", "120", "100"]
+  start_drag(tab, (60.0, 60.0), (500.0, 260.0))
+  tab.pointer_up()
+  expect measurements(tab) == ["300", "200", "120", "100"]
+  tab.click("Undo")
+  expect measurements(tab) == ["0", "0", "120", "100"]
+}
+
+test "a click marks nothing, and nor does a drag that's called off" {
+  tab = open_back()
+  start_drag(tab, (100.0, 100.0), (102.0, 102.0))
+  tab.pointer_up()
+  start_drag(tab, (100.0, 100.0), (200.0, 200.0))
+  expect tab.count(css("{editor} .paint-zone")) == 1
+  tab.press("escape")
+  tab.pointer_up()
+  expect tab.count(css("{editor} .paint-zone")) == 0 and tab.is_disabled("Undo")
+}
+
+test "a pad is drawn below the loose veneer" {
+  tab = open_tab("/")
+  tab.click("Right")
+
+  // The right face is 280 mm wide, so its left edge is at 110. The veneer takes the top 170 mm.
+  veneer = css("{editor} .paint-zone")
+  expect ["x", "y", "width", "height"].map(it => tab.attribute(veneer, it) else "")
+    == ["110", "20", "75", "85"]
+
+  // The second pad stands 15 mm from both the edge and the veneer.
+  pad = css("{editor} .paint-zone + .pad + .pad")
+  expect ["x", "y"].map(it => tab.attribute(pad, it) else "") == ["117.5", "112.5"]
+}
+
+test "a face that's all untouchable is flagged and bare, until the area is removed" {
+  tab = open_tab("/")
+  tab.click("Back")
+  tab.click("Add an area")
+  for (label, text) in [("Across", "0"), ("Up", "0"), ("Wide", "420"), ("High", "640")] {
+    enter(tab, label, text)
+  }
+
+  expect headlines(tab) == ["Back can't be padded."] and tab.count(css("{editor} .pad")) == 0
+  enter(tab, "Name of area 1", "Paper label")
+  tab.click("Remove Paper label")
+  expect headlines(tab).is_empty() and tab.count(css("{editor} .pad")) == 4
+}
