@@ -76,6 +76,16 @@ svg .paint-zone { fill: url(#hatching); stroke: var(--untouchable); stroke-width
 .fields { display: grid; grid-template-columns: repeat(4, minmax(0, 1fr)); gap: 0.75rem }
 .fields .triple { grid-column: span 3 }
 .fields :is(input, select) { width: 100%; min-width: 0 }
+.bench [role="tablist"] { padding: 0.35rem 1.25rem 0 }
+.bench [role="tab"] { padding-block: 0.75rem; font-size: 1rem }
+.bench [role="tab"] small { color: var(--muted-foreground); font: italic 1.1rem var(--font-heading) }
+.bench [role="tabpanel"] { display: grid; grid-template-columns: minmax(0, 1fr); gap: 1rem; padding: 1.25rem }
+.choices { min-width: 0; margin: 0; padding: 0; border: 0 }
+.choices > div { display: grid; grid-template-columns: repeat(auto-fit, minmax(8.75rem, 1fr)); gap: 0.4rem }
+.choices button { display: grid; gap: 0; justify-content: start; padding: 0.45rem 0.65rem; border: 1px solid var(--rule); border-radius: var(--radius); text-align: start }
+.choices small { color: var(--muted-foreground) }
+:is(.choices, .face-picker) [aria-pressed="true"]:enabled { border-color: var(--primary); background: #e9f1f5; box-shadow: 0 0 0 1px var(--primary) }
+.swatch { display: inline-block; width: 0.75em; height: 0.75em; margin-right: 0.4em; border-radius: 2px; background: var(--paint); box-shadow: inset 0 0 0 1px #0005; print-color-adjust: exact }
 .bench h3 { font-size: 1.15rem }
 .halves { display: grid; grid-template-columns: repeat(auto-fit, minmax(min(17rem, 100%), 1fr)); gap: 1rem; align-items: start }
 
@@ -87,7 +97,6 @@ svg .paint-zone { fill: url(#hatching); stroke: var(--untouchable); stroke-width
 .face-picker { display: grid; grid-template-columns: repeat(6, minmax(0, 1fr)); gap: 0.4rem }
 .face-picker button { display: grid; gap: 0.15rem; justify-items: center; padding: 0.4rem 0.2rem 0.25rem; border: 1px solid var(--rule); border-radius: var(--radius) }
 .face-picker button > span { display: flex; gap: 0.2rem; align-items: center; font-size: 0.82rem }
-.face-picker [aria-pressed="true"] { border-color: var(--primary); background: #e9f1f5; box-shadow: 0 0 0 1px var(--primary) }
 .thumbnail { width: 100%; height: 3.5rem }
 .face-editor { display: block; width: 100%; outline: none; cursor: crosshair; touch-action: none; user-select: none }
 .face-editor :is(.paint-zone, .zone-number) { cursor: move }
@@ -101,3 +110,14 @@ svg .paint-zone { fill: url(#hatching); stroke: var(--untouchable); stroke-width
 .zone .fields { gap: 0.35rem }
 .zone label { gap: 0.1rem; color: var(--muted-foreground); font-size: 0.78rem }
 .zone label input { padding-inline: 0.5rem 0.1rem }
+
+/* The cushion curve */
+
+.curve { width: 100% }
+.curve .range { fill: #dcefdf }
+.curve .axis { fill: none; stroke: #8d8474 }
+.curve polyline { fill: none; stroke: var(--ink); stroke-width: 2 }
+.curve .chosen { fill: var(--good) }
+.curve .lined { fill: var(--caution) }
+.curve g { stroke: white; stroke-width: 3; paint-order: stroke; font-size: 12px; font-weight: 700; text-anchor: middle }
+.verdict { --gap: 0.6rem }

@@ -1,6 +1,9 @@
 // A crate configurator for museum registrars.
 import widgets/shortcuts { Command }
+import widgets/tabs
 import widgets/tooltips
+import ./selection { Step }
+import ./views/foam_step { FoamStep }
 import ./views/cutaway_view { Cutaway, Hatching }
 import ./views/object_step { ObjectStep }
 import ./views/summary { Figures, Findings }
@@ -47,9 +50,29 @@ view Page() {
         <Figures of={workshop.built}/>
         <Findings of={workshop.built}/>
       </section>
-      <section class="bench" aria-label="The design"><ObjectStep/></section>
+      <section class="bench" aria-label="The design"><Steps/></section>
     </main>
     <Hatching/>
     <tooltips.Tooltips/>
   </div>
+}
+
+view Steps() {
+  <tabs.Tabs
+    id="steps"
+    aria-label="Steps"
+    items={Step.all}
+    selected={selection.step}
+    on.select={selection.show_step(value)}
+  >
+    view label(step) {
+      <small class="wide-only">"{Int(step) + 1}"</small><span>{step.label}</span>
+    }
+  </tabs.Tabs>
+  <tabs.Panel id="steps">
+    match selection.step {
+      :object => <ObjectStep/>
+      :foam => <FoamStep/>
+    }
+  </tabs.Panel>
 }

@@ -22,3 +22,13 @@ pub fn enter_worked_example(tab: BrowserTab) {
   enter(tab, "Height, mm", "600")
   enter(tab, "Weight, kg", "10")
 }
+
+pub fn go_to(tab: BrowserTab, step: Str) { tab.click(css("[role=tab] span", text: step)) }
+
+pub fn choose(tab: BrowserTab, card: Str) { tab.click(css(".choices b", text: card)) }
+
+// Each row of a table, with a bar between its cells.
+pub fn rows(tab: BrowserTab, selector: Str) -> List<Text> {
+  cells = tab.texts(css("{selector} tbody :is(td, th)"))
+  cells.chunks(tab.count(css("{selector} thead th"))).map(row => row.join(" | "))
+}

@@ -4,7 +4,7 @@ import ./rules/crate { Cushion }
 import ./rules/design { Hundredths }
 import ./rules/doors { Passage }
 import ./rules/foam { Rating }
-import ./rules/padding { Flag }
+import ./rules/padding { Flag, Need }
 
 pub fn mm(length: Int) -> Text { "{length.with_commas()} mm" }
 
@@ -49,6 +49,19 @@ pub fn why_flagged(cushion: Cushion, flag: Flag) -> Text {
       "{cushion.foam.label} needs {wanted} to carry this weight, and room was found for only {square_cm(room)}."
     }
   }
+}
+
+pub fn if_lined(need: Need) -> Text {
+  area = need.face.area()
+  verdict = if area > need.rating.most_area(need.weight) {
+    "too much foam"
+  } else if area < need.rating.least_area(need.weight) {
+    "still too little foam"
+  } else {
+    "in range"
+  }
+
+  "Lining the whole face would load it at {kpa(foam.load(need.weight, area))}, which is {verdict}."
 }
 
 expect kg(1204.05) == "1,204.05 kg"

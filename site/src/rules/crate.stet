@@ -60,6 +60,13 @@ pub fn cushion(object: Object, packing: Packing, face: Face) -> Cushion {
   Cushion { face, foam: kind, need, padding: need.plan() }
 }
 
+// The softest foam with which this face isn't flagged.
+pub fn foam_that_works(object: Object, packing: Packing, face: Face) -> Foam? {
+  Foam.all.first_where(kind => {
+    not cushion(object, Packing { foam: kind, thickness: packing.thickness }, face).is_flagged()
+  })
+}
+
 pub type Crate {
   pub readonly object: Object,
   pub readonly stack: Stack,

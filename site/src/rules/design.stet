@@ -80,6 +80,11 @@ pub data Packing is Json {
 
 pub fn Packing.foam_for(self, face: Face) -> Foam { @face_foams.get(face) else @foam }
 
+pub fn Packing.use_everywhere(edit self, kind: Foam) {
+  @foam = kind
+  @face_foams.clear()
+}
+
 pub data Door is Json { key id: u32, name: Text, width: Opening, height: Opening }
 
 pub fn Door.title(self) -> Text {

@@ -1,0 +1,56 @@
+import test_tabs { BrowserTab, css, open_tab }
+import ../helpers { choose, enter, go_to, headlines, outside_size, rows }
+
+with test_tabs
+
+fn position(tab: BrowserTab, selector: Str, name: Str) -> F64 {
+  tab.attribute(css(".curve {selector}"), name)?.to_float() else panic("it isn't drawn")
+}
+
+test "each face's load is listed, and the curve shows that a full lining is worse" {
+  tab = open_tab("/")
+  enter(tab, "Weight, kg", "10")
+  go_to(tab, "Foam")
+  faces = ["Front", "Back", "Left", "Right", "Top", "Bottom"]
+  expect rows(tab, ".pad-table")
+    == faces.map(face => "{face} | Polyethylene 35 | 4 | 196 cm² | 5.01 kPa | 2.5–10 kPa")
+  expect tab.texts(css(".verdict p")) == [
+    "The front rests on 4 pads at 5.01 kPa, and would feel about 50 G.",
+    "Lining the whole face would load it at 0.36 kPa, which is too much foam.",
+  ]
+
+  // The chart's middle is at 194, and each doubling of the load is 39.5 further on.
+  expect position(tab, ".range", "x").to_fixed(1) == "154.5"
+  expect position(tab, ".chosen circle", "cx").to_fixed(0) == "194"
+  expect position(tab, ".lined circle", "cx").to_fixed(0) == "45"
+  expect position(tab, ".lined circle", "cy") < position(tab, ".chosen circle", "cy")
+}
+
+test "thicker pads make a larger crate" {
+  tab = open_tab("/")
+  go_to(tab, "Foam")
+  choose(tab, "75 mm")
+  expect outside_size(tab) == "704 × 564 × 999 mm" and tab.is_visible("firm, 3.2–13 kPa")
+}
+
+test "a flagged face is mended by a foam of its own, until one is chosen for all" {
+  tab = open_tab("/")
+  enter(tab, "Weight, kg", "110")
+  go_to(tab, "Foam")
+  expect rows(tab, ".pad-table")[4] == "Top | Polyethylene 35 | 0 | 0 cm² | Flagged | 2.5–10 kPa"
+  tab.click(css(".face-picker .danger"))
+  tab.click("Use Polyethylene 65 here")
+  expect headlines(tab).is_empty()
+  expect rows(tab, ".pad-table").count(it => it.contains("Polyethylene 65")) == 1
+  choose(tab, "Polyethylene 35")
+  expect headlines(tab) == ["Top can't be padded."]
+}
+
+test "an object that's too light for any foam is told so" {
+  tab = open_tab("/")
+  enter(tab, "Weight, kg", "0.05")
+  go_to(tab, "Foam")
+  expect tab.has_text(css(".verdict"), "too light to compress even the smallest pad")
+  expect tab.is_visible("No foam in the tables works here at this thickness.")
+  expect headlines(tab).size == 6
+}

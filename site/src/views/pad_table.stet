@@ -1,0 +1,47 @@
+// Each face's pads, and the load on them.
+import fields
+import extra/data_table { column }
+import ../rules/block { Face }
+import ../rules/crate { Crate, Cushion }
+import ../words
+
+data Row { face: Face, foam: Text, pads: Int, area: Int, load: F64?, range: Text }
+pub Row is fields.Fields
+
+fn row(cushion: Cushion) -> Row {
+  Row {
+    face: cushion.face,
+    foam: cushion.foam.label,
+    pads: cushion.pads().size,
+    area: cushion.area(),
+    load: cushion.load(),
+    range: words.range(cushion.need.rating),
+  }
+}
+
+pub view PadTable(of: Crate) {
+  live columns = [
+    column("face", "Face"),
+    column("foam", "Foam"),
+    column("pads", "Pads"),
+    column("area", "Area"),
+    column("load", "Load"),
+    column("range", "Range", sortable: false, numeric: true),
+  ]
+  live table = data_table.table(of.cushions.map(row), it => it.face.name, @columns)
+
+  <data_table.Table table={@table} label="Pads on each face" class="pad-table" cards={false}>
+    view cell(it, field) {
+      match field {
+        "face" => "{it.face.label}"
+        "area" => "{words.square_cm(it.area)}"
+        "load" => if it.load is some(pascals) {
+          {words.kpa(pascals)}
+        } else {
+          <b class="danger">"Flagged"</b>
+        }
+        else => "{@table.cell_text(it, field)}"
+      }
+    }
+  </data_table.Table>
+}
