@@ -121,3 +121,9 @@ svg .paint-zone { fill: url(#hatching); stroke: var(--untouchable); stroke-width
 .curve .lined { fill: var(--caution) }
 .curve g { stroke: white; stroke-width: 3; paint-order: stroke; font-size: 12px; font-weight: 700; text-anchor: middle }
 .verdict { --gap: 0.6rem }
+
+/* The tables */
+
+.bench table { --background: #fffefb; --row-background: #fffefb }
+.bench tbody :is(td, th) { height: auto; padding-block: 0.4rem }
+.bench .layer-table tbody tr:last-child > * { border-top: 1px solid var(--ink); font-weight: 700 }

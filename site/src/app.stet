@@ -8,6 +8,7 @@ import ./views/cutaway_view { Cutaway, Hatching }
 import ./views/object_step { ObjectStep }
 import ./views/summary { Figures, Findings }
 import ./views/toolbar { Toolbar }
+import ./views/crate_step { CrateStep }
 import ./workshop
 
 type Shortcut = undo | redo
@@ -73,6 +74,7 @@ view Steps() {
     match selection.step {
       :object => <ObjectStep/>
       :foam => <FoamStep/>
+      :crate => <CrateStep/>
     }
   </tabs.Panel>
 }

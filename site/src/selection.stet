@@ -4,6 +4,7 @@ import ./rules/block { Face }
 pub table Step | label: Str {
   object       | "Object"
   foam         | "Foam"
+  crate        | "Crate"
 }
 
 pub var step = Step.object

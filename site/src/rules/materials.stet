@@ -9,16 +9,16 @@ pub table Material | label: Str         | density: Int {
 }
 
 pub table InnerBox | label: Str   | mm: Int | material: Material? {
-  without          | "None"       | 0       | none
+  without          | "No box"     | 0       | none
   corrugated       | "Corrugated" | 6       | :corrugated
   foam_board       | "Foam board" | 10      | :foam_board
   plywood          | "Plywood"    | 9       | :plywood
 }
 
-pub table Insulation | label: Str | mm: Int {
-  without            | "None"     | 0
-  mm25               | "Light"    | 25
-  mm50               | "Heavy"    | 50
+pub table Insulation | label: Str      | mm: Int {
+  without            | "No insulation" | 0
+  mm25               | "Light"         | 25
+  mm50               | "Heavy"         | 50
 }
 
 pub table Plywood | label: Str | mm: Int {
@@ -28,7 +28,7 @@ pub table Plywood | label: Str | mm: Int {
 }
 
 pub table Skids | label: Str  | mm: Int {
-  without       | "None"      | 0
+  without       | "No skids"  | 0
   hand          | "Hand lift" | 45
   forklift      | "Forklift"  | 95
 }
