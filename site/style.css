@@ -66,9 +66,9 @@ svg .paint-zone { fill: url(#hatching); stroke: var(--untouchable); stroke-width
 .findings li { display: flex; gap: 0.6rem; align-items: center; padding: 0.55rem 0.75rem; border-radius: var(--radius); background: color-mix(in srgb, var(--tone) 11%, white) }
 .findings p { flex: 1; margin: 0; overflow-wrap: anywhere }
 .findings svg, .findings strong { flex: none; color: var(--tone) }
-.is-sound { --tone: var(--good) }
-.is-warning { --tone: var(--caution) }
-.is-danger { --tone: var(--untouchable) }
+.is-sound, .is-clear { --tone: var(--good) }
+.is-warning, .is-tight, .is-tipped { --tone: var(--caution) }
+.is-danger, .is-blocked { --tone: var(--untouchable) }
 
 /* The forms */
 
@@ -127,3 +127,20 @@ svg .paint-zone { fill: url(#hatching); stroke: var(--untouchable); stroke-width
 .bench table { --background: #fffefb; --row-background: #fffefb }
 .bench tbody :is(td, th) { height: auto; padding-block: 0.4rem }
 .bench .layer-table tbody tr:last-child > * { border-top: 1px solid var(--ink); font-weight: 700 }
+
+/* The route */
+
+.doorways { display: grid; grid-template-columns: repeat(auto-fill, minmax(9rem, 1fr)); gap: 1rem 0.6rem; margin: 0; padding: 0; list-style: none }
+.doorways li { position: relative; display: grid; align-content: start; margin: 0; overflow-wrap: anywhere; break-inside: avoid }
+.doorways svg { width: 100%; margin-bottom: 0.4rem; border-radius: var(--radius); background: linear-gradient(#e6dfd0 96.4%, #8d8474 0); font-size: 11px; text-anchor: middle }
+.doorways strong { color: var(--tone); font-size: 0.8rem; font-weight: 500 }
+.doorways small { color: var(--muted-foreground) }
+.doorways mark { position: absolute; top: -0.55rem; left: 0.3rem; padding: 0 0.5rem; border-radius: 1rem; background: var(--ink); color: white; font-size: 0.75rem }
+.opening { fill: white }
+.jamb { fill: none; stroke: var(--tone); stroke-width: 1.5 }
+.trolley { fill: #4a4d52 }
+.door { display: flex; flex: 1; flex-wrap: wrap; gap: 0.4rem 0.75rem; align-items: center }
+.door > input { flex: 1 1 10rem; width: 0 }
+.beside { display: flex; gap: 0.4rem; align-items: center }
+.beside input { width: 5.5rem }
+.spread { display: flex; flex-wrap: wrap; gap: 0.5rem 1rem; align-items: center; justify-content: space-between }

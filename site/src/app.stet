@@ -9,6 +9,7 @@ import ./views/object_step { ObjectStep }
 import ./views/summary { Figures, Findings }
 import ./views/toolbar { Toolbar }
 import ./views/crate_step { CrateStep }
+import ./views/route_step { RouteStep }
 import ./workshop
 
 type Shortcut = undo | redo
@@ -75,6 +76,7 @@ view Steps() {
       :object => <ObjectStep/>
       :foam => <FoamStep/>
       :crate => <CrateStep/>
+      :route => <RouteStep/>
     }
   </tabs.Panel>
 }

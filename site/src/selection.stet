@@ -5,6 +5,7 @@ pub table Step | label: Str {
   object       | "Object"
   foam         | "Foam"
   crate        | "Crate"
+  route        | "Route"
 }
 
 pub var step = Step.object

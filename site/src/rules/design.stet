@@ -95,6 +95,16 @@ pub fn Door.title(self) -> Text {
 pub data Route is Json { doors: List<Door>, trolley: Offset = 0 }
   where Set.of(doors.map(door => door.id)).size == doors.size
 
+// A new door is the size of an ordinary single one.
+pub fn Route.add_door(edit self) {
+  @doors.push(Door {
+    id: unused_id(@doors.map(door => door.id)),
+    name: "",
+    width: 900,
+    height: 2100,
+  })
+}
+
 pub data Design is Json { object: Object, packing: Packing, route: Route }
 
 fn unused_id(used: [u32]) -> u32 {

@@ -1,0 +1,93 @@
+// The doors that the crate has to pass.
+import icons { Icon }
+import extra/sortable { Sortable }
+import ../rules/design { Door }
+import ../workshop
+import ./doorway { Doorways }
+
+pub view RouteStep() {
+  live route = workshop.plan.route
+
+  <hgroup>
+    <h3>"The journey"</h3>
+    <p>
+      if workshop.plan.object.keeps_upright {
+        "This crate is kept upright. It may be turned to pass a door, but is never tipped."
+      } else {
+        "This crate may be tipped, but only where it won't pass upright."
+      }
+    </p>
+  </hgroup>
+  <Doorways of={workshop.built} trolley={@route.trolley}/>
+  if @route.doors.is_empty() {
+    <p class="empty">"Add each door, lift and vehicle between the store and the gallery."</p>
+  }
+  <Sortable
+    items={@route.doors}
+    id={door => door.id}
+    name={door => door.title()}
+    label="Doors"
+    by_handle_only={true}
+    class="doors"
+    on.move={workshop.change(it => value.apply(edit it.route.doors, door => door.id))}
+  >
+    view row(door) { <DoorFields door={door}/> }
+  </Sortable>
+  <div class="spread">
+    <button on.click={workshop.change(it => it.route.add_door())}>
+      <Icon name={icons.plus}/>"Add a door"
+    </button>
+    <label class="beside">
+      "Trolley height, mm"
+      <input
+        type="number"
+        value={@route.trolley}
+        on.change={workshop.change(it => it.route.trolley = value)}
+      />
+    </label>
+  </div>
+}
+
+fn change(id: u32, make_change: fn(edit Door)) {
+  workshop.change(it => {
+    if edit it.route.doors.first_where(other => other.id == id) is some(door) {
+      make_change(edit door)
+    }
+  })
+}
+
+view DoorFields(door: Door) {
+  fn remove() {
+    workshop.change(it => it.route.doors.retain(other => other.id != door.id))
+  }
+
+  <div class="door" role="group" aria-label={door.title()}>
+    <input
+      aria-label="Name of {door.title()}"
+      placeholder={door.title()}
+      value={door.name}
+      on.change={change(door.id, it => it.name = value)}
+    />
+    <label class="beside">
+      <input
+        type="number"
+        aria-label="Width of {door.title()}"
+        value={door.width}
+        on.change={change(door.id, it => it.width = value)}
+      />
+      "wide"
+    </label>
+    <label class="beside">
+      <input
+        type="number"
+        aria-label="Height of {door.title()}"
+        value={door.height}
+        on.change={change(door.id, it => it.height = value)}
+      />
+      "high"
+    </label>
+    <button class="ghost icon" aria-label="Remove {door.title()}" on.click={remove()}>
+      <Icon name={icons.x}/>
+    </button>
+  </div>
+}
