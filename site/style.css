@@ -144,3 +144,7 @@ svg .paint-zone { fill: url(#hatching); stroke: var(--untouchable); stroke-width
 .beside { display: flex; gap: 0.4rem; align-items: center }
 .beside input { width: 5.5rem }
 .spread { display: flex; flex-wrap: wrap; gap: 0.5rem 1rem; align-items: center; justify-content: space-between }
+.pad-plans { display: grid; grid-template-columns: repeat(auto-fit, minmax(13rem, 1fr)); gap: 1rem }
+.pad-plans figure { margin: 0; break-inside: avoid }
+.pad-plans svg { width: 100%; max-height: 12rem }
+.pad-plans figcaption { display: grid; color: inherit; font-size: 0.82rem; text-align: center }

@@ -10,6 +10,7 @@ import ./views/summary { Figures, Findings }
 import ./views/toolbar { Toolbar }
 import ./views/crate_step { CrateStep }
 import ./views/route_step { RouteStep }
+import ./views/cutting_step { CuttingStep }
 import ./workshop
 
 type Shortcut = undo | redo
@@ -77,6 +78,7 @@ view Steps() {
       :foam => <FoamStep/>
       :crate => <CrateStep/>
       :route => <RouteStep/>
+      :cutting => <CuttingStep/>
     }
   </tabs.Panel>
 }

@@ -6,6 +6,7 @@ pub table Step | label: Str {
   foam         | "Foam"
   crate        | "Crate"
   route        | "Route"
+  cutting      | "Cutting list"
 }
 
 pub var step = Step.object

@@ -1,5 +1,5 @@
 // How figures and findings are put into words.
-import ./rules/block { Axis, Block }
+import ./rules/block { Axis, Block, Face }
 import ./rules/crate { Cushion }
 import ./rules/design { Hundredths }
 import ./rules/doors { Passage }
@@ -27,6 +27,15 @@ pub fn short_kpa(pascals: Int) -> Text {
 }
 
 pub fn range(rating: Rating) -> Text { "{short_kpa(rating.low)}–{short_kpa(rating.high)} kPa" }
+
+pub fn faces(of: [Face]) -> Text {
+  named = Face.all.filter(face => of.has(face))
+  match named {
+    [_, _, _, _, _, _] => "all faces"
+    [:front, :back, :left, :right] => "all four sides"
+    else => named.map(face => face.name).join(", ")
+  }
+}
 
 pub fn clearance(passage: Passage) -> Text {
   way = if passage.spare_width <= passage.spare_height { "width" } else { "height" }
