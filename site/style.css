@@ -15,10 +15,11 @@
 
 /* The frame */
 
-body { margin: 0; background: var(--paper) }
+:root, body { margin: 0; background: var(--paper) }
 .app { background: none; max-width: 96rem; margin: auto; padding: 0 1.5rem 2rem }
 .definitions { position: absolute; width: 0; height: 0 }
 .masthead { display: flex; flex-wrap: wrap; gap: 0.5rem 1rem; align-items: center; justify-content: space-between; padding: 1rem 0 }
+.app :is(h2, h3) { margin: 0; font-family: var(--font-heading) }
 .masthead h1 { font-size: 1.75rem }
 .app > main { display: grid; grid-template-columns: minmax(0, 9fr) minmax(0, 11fr); gap: 2rem; align-items: start }
 
@@ -56,14 +57,14 @@ svg .paint-zone { fill: url(#hatching); stroke: var(--untouchable); stroke-width
 /* The figures and the findings */
 
 .result { display: grid; gap: 0.75rem }
-.result h2 { display: flex; gap: 1rem; align-items: center; justify-content: space-between; font-size: 1.3rem; font-style: italic; font-weight: 400; overflow-wrap: anywhere }
+.result h2 { display: flex; gap: 1rem; align-items: center; justify-content: space-between; font-size: 1.5rem; font-style: italic; font-weight: 400; overflow-wrap: anywhere }
 .stencil { padding: 0.2rem 0.5rem; border: 2px solid; color: var(--untouchable); font: 700 0.75rem var(--font-sans); letter-spacing: 0.08em; text-transform: uppercase; white-space: nowrap }
 .figures { display: flex; flex-wrap: wrap; gap: 0.75rem 1.5rem; justify-content: space-between; margin: 0; padding-top: 0.75rem; border-top: 1px solid var(--rule) }
 .figures dt { color: var(--muted-foreground); font-size: 0.72rem; font-weight: 600; letter-spacing: 0.06em; text-transform: uppercase }
 .figures dd { margin: 0; font-size: 0.82rem; overflow-wrap: anywhere }
 .figures dt + dd { font: 700 1.35rem/1.35 var(--font-heading); font-variant-numeric: lining-nums }
 .findings { display: grid; gap: 0.35rem; margin: 0; padding: 0; list-style: none }
-.findings li { display: flex; gap: 0.6rem; align-items: center; padding: 0.55rem 0.75rem; border-radius: var(--radius); background: color-mix(in srgb, var(--tone) 11%, white) }
+.findings li { display: flex; gap: 0.6rem; align-items: center; padding: 0.55rem 0.75rem; border-radius: var(--radius); background: color-mix(in srgb, var(--tone) 7%, white); box-shadow: inset 0 0 0 1px color-mix(in srgb, var(--tone) 35%, white) }
 .findings p { flex: 1; margin: 0; overflow-wrap: anywhere }
 .findings svg, .findings strong { flex: none; color: var(--tone) }
 .is-sound, .is-clear { --tone: var(--good) }
@@ -74,6 +75,7 @@ svg .paint-zone { fill: url(#hatching); stroke: var(--untouchable); stroke-width
 
 .bench { border: 1px solid var(--rule); border-radius: 12px; background: #fffefb }
 .fields { display: grid; grid-template-columns: repeat(4, minmax(0, 1fr)); gap: 0.75rem }
+.bench input:invalid { border-color: var(--untouchable); outline-color: var(--untouchable); background: #fdf0ec }
 .fields .triple { grid-column: span 3 }
 .fields :is(input, select) { width: 100%; min-width: 0 }
 .bench [role="tablist"] { padding: 0.35rem 1.25rem 0 }
@@ -86,7 +88,7 @@ svg .paint-zone { fill: url(#hatching); stroke: var(--untouchable); stroke-width
 .choices small { color: var(--muted-foreground) }
 :is(.choices, .face-picker) [aria-pressed="true"]:enabled { border-color: var(--primary); background: #e9f1f5; box-shadow: 0 0 0 1px var(--primary) }
 .swatch { display: inline-block; width: 0.75em; height: 0.75em; margin-right: 0.4em; border-radius: 2px; background: var(--paint); box-shadow: inset 0 0 0 1px #0005; print-color-adjust: exact }
-.bench h3 { font-size: 1.15rem }
+.bench h3 { font-size: 1.3rem }
 .halves { display: grid; grid-template-columns: repeat(auto-fit, minmax(min(17rem, 100%), 1fr)); gap: 1rem; align-items: start }
 
 /* The faces */
@@ -148,3 +150,37 @@ svg .paint-zone { fill: url(#hatching); stroke: var(--untouchable); stroke-width
 .pad-plans figure { margin: 0; break-inside: avoid }
 .pad-plans svg { width: 100%; max-height: 12rem }
 .pad-plans figcaption { display: grid; color: inherit; font-size: 0.82rem; text-align: center }
+
+/* Wide windows, narrow ones and paper */
+
+.toolbar { --gap: 0.25rem }
+.toolbar label:has(:focus-visible) { outline: 2px solid var(--primary) }
+
+@media screen and (width >= 62rem) {
+  .result { position: sticky; top: 1rem }
+}
+
+@media (width < 62rem) {
+  .app > main { grid-template-columns: minmax(0, 1fr); gap: 1rem }
+}
+
+@media screen and (width < 36rem) {
+  .app { padding-inline: 0.75rem }
+  .toolbar > .ghost:not(.icon) { padding-inline: 0.4rem }
+  .result h2 { font-size: 1.2rem }
+  .bench [role="tablist"] { gap: 0; justify-content: space-between; padding-inline: 0.75rem }
+  .bench [role="tabpanel"] { padding: 0.75rem }
+  .fields:has(.triple) { grid-template-columns: repeat(2, minmax(0, 1fr)) }
+  .fields .triple, .fields .triple + label { grid-column: span 2 }
+  .door > input { flex-basis: 100% }
+  .door .beside input { width: 4.25rem }
+}
+
+@media print {
+  :root, body { background: none }
+  .cutting-table th:nth-child(n + 4) { text-align: end }
+  .screen-only, .sliders, .bench [role="tablist"] { display: none }
+  .app > main, .bench [role="tabpanel"] { display: block; padding: 0 }
+  .bench { border: 0; background: none; break-before: page }
+  .bench hgroup { margin-block: 1rem; break-after: avoid }
+}

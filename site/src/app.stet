@@ -1,6 +1,7 @@
 // A crate configurator for museum registrars.
 import widgets/shortcuts { Command }
 import widgets/tabs
+import widgets/toasts
 import widgets/tooltips
 import ./selection { Step }
 import ./views/foam_step { FoamStep }
@@ -53,9 +54,10 @@ view Page() {
         <Figures of={workshop.built}/>
         <Findings of={workshop.built}/>
       </section>
-      <section class="bench" aria-label="The design"><Steps/></section>
+      <section id="bench" class="bench" aria-label="The design"><Steps/></section>
     </main>
     <Hatching/>
+    <toasts.ToastList/>
     <tooltips.Tooltips/>
   </div>
 }

@@ -95,3 +95,26 @@ test "a damaged save is reported" {
   tab.store(:local, "design", "[1, 2")
   expect tab.is_visible("The saved design couldn't be read, so this is an example.")
 }
+
+test "a finding leads to its face" {
+  tab = open_tab("/")
+  enter(tab, "Weight, kg", "110")
+  tab.click("Show: Top can't be padded.")
+  expect tab.is_visible("Use Polyethylene 65 here")
+}
+
+test "every step fits a phone" {
+  tab = open_tab("/")
+  tab.resize(360, 800)
+  for step in Step.all {
+    helpers.go_to(tab, step.label)
+    expect not tab.overflows_horizontally(css("html"))
+  }
+}
+
+test "nothing that's done at random breaks the page" {
+  set_time_limit(120s)
+  tab = open_tab("/")
+  helpers.go_to(tab, each(Step.all).label)
+  tab.run_random_steps(20)
+}

@@ -49,10 +49,12 @@ pub fn clearance(passage: Passage) -> Text {
 
 pub fn why_flagged(cushion: Cushion, flag: Flag) -> Text {
   need = cushion.need
+  hint = if need.thickness > foam.Thickness.mm25.mm { " Thinner pads can be smaller." } else { "" }
   match flag {
-    :no_patch => "No clear patch is {mm(need.thickness)} each way, and a narrower pad would buckle."
+    :no_patch =>
+      "No clear patch is {mm(need.thickness)} each way, and a narrower pad would buckle.{hint}"
     :too_light =>
-      "The object is too light to compress even the smallest pad of {cushion.foam.label}."
+      "The object is too light to compress even the smallest pad of {cushion.foam.label}.{hint}"
     :too_heavy(room) => {
       wanted = square_cm(need.rating.least_area(need.weight))
       "{cushion.foam.label} needs {wanted} to carry this weight, and room was found for only {square_cm(room)}."

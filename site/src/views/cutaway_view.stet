@@ -89,7 +89,7 @@ pub view Hatching() {
       patternUnits="userSpaceOnUse"
       patternTransform="rotate(45)"
     >
-      <rect width="8" height="8" fill="#d6332022"/>
+      <rect width="8" height="8" fill="#ffd9d055"/>
       <rect width="1.5" height="8" fill="#d63320aa"/>
     </pattern>
   </svg>

@@ -3,6 +3,7 @@ import icons { Icon }
 import ../findings
 import ../rules/crate { Crate }
 import ../rules/doors
+import ../selection
 import ../words
 
 pub view Figures(of: Crate) {
@@ -41,6 +42,13 @@ pub view Findings(of: Crate) {
       <li class="is-{finding.severity.name}">
         <Icon name={if finding.severity == :danger { icons.flag } else { icons.triangle_alert }}/>
         <p><strong>{finding.headline}</strong> " {finding.detail}"</p>
+        <button
+          class="link screen-only"
+          aria-label="Show: {finding.headline}"
+          on.click={selection.show(finding.subject)}
+        >
+          "Show"
+        </button>
       </li>
     }
     if @found.is_empty() {

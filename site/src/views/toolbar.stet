@@ -1,9 +1,60 @@
 // The commands that act on the whole design.
+import browser
 import icons { Icon }
+import json
+import widgets/menus
+import widgets/toasts
+import ../examples
+import ../rules/design { Design }
 import ../workshop
 
+var files_read = 0
+
+fn start_from(chosen: Design) {
+  if chosen == workshop.plan { return }
+  workshop.change(it => it = chosen)
+  toasts.show("Opened “{chosen.object.title()}”. Undo brings back the last design.")
+}
+
+action open_file(file: File) {
+  queue if running
+
+  text = await Files.read_text(file)
+  if json.try_decode<Design>(text else "") is some(opened) {
+    start_from(opened)
+  } else {
+    toasts.show("That file isn't a crate design.", kind: :error)
+  }
+
+  // A new key replaces the field, so that the same file can be chosen again.
+  @files_read += 1
+  Window.focus("open")
+}
+
+fn save_file() {
+  Files.download(File([json.encode(workshop.plan)], "crate.json"))
+}
+
 pub view Toolbar() {
-  <div class="row toolbar">
+  <div class="row toolbar screen-only">
+    <menus.Menu class="primary">
+      view label() { "Start from" <Icon name={icons.chevron_down}/> }
+      for example in examples.all key example.object.name {
+        <menus.MenuItem on.click={start_from(example)}>{example.object.title()}</menus.MenuItem>
+      }
+    </menus.Menu>
+    <label class="button ghost">
+      <Icon name={icons.folder_open}/>"Open"
+      <input
+        type="file"
+        id="open"
+        class="sr-only"
+        accept=".json"
+        key={@files_read}
+        on.change={for file in event.files { open_file(file) }}
+      />
+    </label>
+    <button class="ghost" on.click={save_file()}><Icon name={icons.save}/>"Save"</button>
     <button
       class="ghost icon"
       aria-label="Undo"

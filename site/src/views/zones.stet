@@ -30,6 +30,9 @@ pub view Zones() {
       if @zones.is_empty() {
         <p class="muted">"Pads may rest anywhere on the {@face.name} face."</p>
       }
+      if not @zones.is_empty() {
+        <small class="muted">"In mm, from the drawing's bottom left corner."</small>
+      }
       <button disabled={not @object.has_room_for_zone()} on.click={add_in_middle()}>
         <Icon name={icons.plus}/>"Add an area"
       </button>

@@ -1,0 +1,47 @@
+import test_tabs { BrowserTab, open_tab, role }
+import ../helpers { enter, headlines, outside_size }
+
+with test_tabs
+
+fn open_example(tab: BrowserTab, name: Str) {
+  tab.click("Start from")
+  tab.click(role(:menuitem, name))
+}
+
+fn open_text(tab: BrowserTab, text: Str) {
+  tab.add_file("crate.json", "application/json", text.bytes)
+  tab.type("Open", "crate.json")
+}
+
+test "each example shows a different problem, and Undo brings back the work before it" {
+  (name, expected) = each(
+    ("Landscape in a gilt frame", "Store room: 119 mm short in height."),
+    ("Limestone relief", "Aircraft hold: passes only if tipped."),
+    ("Beetle in a glazed case", "Front can't be padded."),
+    ("Untitled object", ""),
+  )
+  tab = open_tab("/")
+  enter(tab, "Width, mm", "500")
+  open_example(tab, name)
+  expect headlines(tab).join(" ") == expected
+  tab.click("Undo")
+  expect outside_size(tab) == "734 × 514 × 949 mm"
+}
+
+test "a saved file opens as it was" {
+  tab = open_tab("/")
+  enter(tab, "Width, mm", "500")
+  tab.click("Save")
+  other = open_tab("/", browser: "colleague")
+  open_text(other, tab.downloads()[0].text())
+  expect outside_size(other) == "734 × 514 × 949 mm"
+  expect other.stored(:local, "design") == tab.stored(:local, "design")
+}
+
+test "a damaged file changes nothing" {
+  (good, bad) = each((`"width":420`, `"width":0`), (`"id":2`, `"id":1`), (`"object"`, `"thing"`))
+  tab = open_tab("/")
+  tab.click("Save")
+  open_text(tab, tab.downloads()[0].text().replace(good, bad))
+  expect tab.is_visible("That file isn't a crate design.") and tab.is_disabled("Undo")
+}
