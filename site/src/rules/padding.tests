@@ -30,8 +30,13 @@ test "a light object gets fewer pads, and then is flagged" {
 
 test "a heavy object is padded until the whole face isn't enough" {
   // 240,000 square millimetres reach 10 kPa at 244,648.3 g.
-  expect need(244_648).plan() is :padded(_)
+  expect need(244_648).plan() == :padded([need(244_648).face])
   expect need(244_649).plan() == :flagged(:too_heavy(240_000))
+}
+
+test "a narrow edge gets one pad at each end, and not two side by side" {
+  edge = Need { ..need(10_000), face: Rect { x: 0, y: 0, width: 100, height: 600 } }
+  expect edge.plan() == :padded([square(0, 485, 100), square(0, 15, 100)])
 }
 
 test "a border that's narrower than the foam is thick takes no pad" {

@@ -44,6 +44,12 @@ pub fn Rect.overlap(self, other: Rect) -> Rect? {
   Rect { x, y, width, height }
 }
 
+// The smallest rectangle that contains both.
+pub fn Rect.spanning(self, other: Rect) -> Rect {
+  (x, y) = (min(@x, other.x), min(@y, other.y))
+  Rect { x, y, width: max(@right(), other.right()) - x, height: max(@top(), other.top()) - y }
+}
+
 test "rectangles that share only an edge don't overlap" {
   square = Rect { x: 0, y: 0, width: 10, height: 10 }
   beside = Rect { ..square, x: 10 }
