@@ -85,12 +85,28 @@ pub fn travel(crate: Block, keeps_upright: Bool, route: Route) -> List<Passage> 
   route.doors.map(door => pass(crate, keeps_upright, route.trolley, door))
 }
 
+// A door that blocks the crate is tighter than one that makes it tip, and that's tighter than any
+// that it passes upright, however much room the tipping leaves.
+fn Passage.ease(self) -> Int {
+  if not @fits() { 0 } else if @pose.is_tipped() { 1 } else { 2 }
+}
+
 // Of doors that tie, this is the one that the crate comes to first.
 pub fn tightest(passages: [Passage]) -> Passage? {
   claim (result is none) == passages.is_empty()
   claim if result is some(found) {
-    passages.has(found) and every other in passages { found.spare() <= other.spare() }
+    passages.has(found) and every other in passages {
+      found.ease() < other.ease()
+        or (found.ease() == other.ease() and found.spare() <= other.spare())
+    }
   }
 
-  passages.min_by(passage => passage.spare())
+  // Someone who checks only this door isn't surprised by another.
+  claim if result is some(found) and found.fits() {
+    every other in passages {
+      other.fits() and (found.pose.up != :height or other.pose.up == :height)
+    }
+  }
+
+  passages.min_by(passage => (passage.ease(), passage.spare()))
 }

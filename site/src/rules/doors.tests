@@ -32,3 +32,8 @@ test "the tightest door needn't be the narrowest, and a tie goes to the first" {
   expect tightest(travel(tall, true, route))?.door.id == 2
   expect tightest([]) is none
 }
+
+test "a door that makes the crate tip is tighter than one that it passes upright" {
+  route = Route { doors: [door(800, 2500), door(3000, 2000, id: 2)] }
+  expect tightest(travel(tall, false, route))?.door.id == 2
+}
