@@ -51,6 +51,13 @@ test "a size or a weight that can't be is refused" {
   expect outside_size(tab) == "654 × 514 × 949 mm" and tab.is_disabled("Undo")
 }
 
+test "a refusal says what the limit is" {
+  tab = open_tab("/")
+  enter(tab, "Weight, kg", "2000")
+  tab.click("Top")
+  expect tab.has_text(test_tabs.role(:alert), "1000") and tab.value("Weight, kg") == "14.00"
+}
+
 test "the faces that are too small for a heavy object are flagged" {
   tab = open_tab("/")
 

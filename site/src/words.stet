@@ -38,12 +38,17 @@ pub fn faces(of: [Face]) -> Text {
 }
 
 pub fn clearance(passage: Passage) -> Text {
-  way = if passage.spare_width <= passage.spare_height { "width" } else { "height" }
+  (way, fault) = if passage.spare_width <= passage.spare_height {
+    ("width", "narrow")
+  } else {
+    ("height", "low")
+  }
+
   if passage.fits() { return "{mm(passage.spare())} to spare in {way}" }
   if passage.spare() == 0 {
     "nothing to spare in {way}"
   } else {
-    "{mm(-passage.spare())} short in {way}"
+    "{mm(-passage.spare())} too {fault}"
   }
 }
 
@@ -68,8 +73,10 @@ pub fn if_lined(need: Need) -> Text {
     "too much foam"
   } else if area < need.rating.least_area(need.weight) {
     "still too little foam"
-  } else {
+  } else if need.zones.all(zone => zone.is_clear_of(need.face)) {
     "in range"
+  } else {
+    "in range, but would cover what's untouchable"
   }
 
   "Lining the whole face would load it at {kpa(foam.load(need.weight, area))}, which is {verdict}."

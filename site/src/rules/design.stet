@@ -8,12 +8,18 @@ import ./rect { Rect }
 // The search for clear room slows as areas are added, so there's a limit to them.
 pub const max_zones = 60
 
-pub type Length = Int where 10 <= it <= 5000, "Enter a whole number from 10 to 5,000 mm."
-pub type Offset = Int where 0 <= it <= 5000, "Enter a whole number from 0 to 5,000 mm."
-pub type Extent = Int where 1 <= it <= 5000, "Enter a whole number from 1 to 5,000 mm."
-pub type Opening = Int where 100 <= it <= 20_000, "Enter a whole number from 100 to 20,000 mm."
+// The limits on what can be entered, in millimetres.
+pub const min_length = 10
+pub const max_length = 5000
+pub const min_opening = 100
+pub const max_opening = 20_000
+
+pub type Length = Int where min_length <= it <= max_length
+pub type Offset = Int where 0 <= it <= max_length
+pub type Extent = Int where 1 <= it <= max_length
+pub type Opening = Int where min_opening <= it <= max_opening
 pub type Hundredths = Decimal(2)
-pub type Kilograms = Hundredths where 0.01 <= it <= 1000, "Enter a weight from 0.01 to 1,000 kg."
+pub type Kilograms = Hundredths where 0.01 <= it <= 1000
 
 // An untouchable area, measured from the bottom left corner of its face.
 pub data Zone is Json {

@@ -39,6 +39,7 @@ test "a flagged face is mended by a foam of its own, until one is chosen for all
   go_to(tab, "Foam")
   expect rows(tab, ".pad-table")[4] == "Top | Polyethylene 35 | 0 | 0 cm² | Flagged | 2.5–10 kPa"
   tab.click(css(".face-picker .danger"))
+  expect tab.has_text(css(".verdict"), "9.18 kPa, which is in range, but would cover")
   tab.click("Use Polyethylene 65 here")
   expect headlines(tab).is_empty()
   expect rows(tab, ".pad-table").count(it => it.contains("Polyethylene 65")) == 1

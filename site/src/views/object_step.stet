@@ -1,5 +1,5 @@
 // The object's size and weight.
-import ../rules/design { Sketch }
+import ../rules/design { Sketch, max_length, min_length }
 import ../workshop { change }
 import ./zones { Zones }
 
@@ -28,16 +28,30 @@ pub view ObjectStep() {
     </label>
     <label>
       "Width, mm"
-      <input type="number" value={@object.width} on.change={change(it => it.object.width = value)}/>
+      <input
+        type="number"
+        min={min_length}
+        max={max_length}
+        value={@object.width}
+        on.change={change(it => it.object.width = value)}
+      />
     </label>
     <label>
       "Depth, mm"
-      <input type="number" value={@object.depth} on.change={change(it => it.object.depth = value)}/>
+      <input
+        type="number"
+        min={min_length}
+        max={max_length}
+        value={@object.depth}
+        on.change={change(it => it.object.depth = value)}
+      />
     </label>
     <label>
       "Height, mm"
       <input
         type="number"
+        min={min_length}
+        max={max_length}
         value={@object.height}
         on.change={change(it => it.object.height = value)}
       />
@@ -45,7 +59,10 @@ pub view ObjectStep() {
     <label>
       "Weight, kg"
       <input
-        inputmode="decimal"
+        type="number"
+        min="0.01"
+        max="1000"
+        step="0.01"
         value={@object.weight}
         on.change={change(it => it.object.weight = value)}
       />

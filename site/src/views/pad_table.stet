@@ -30,7 +30,7 @@ pub view PadTable(of: Crate) {
   ]
   live table = data_table.table(of.cushions.map(row), it => it.face.name, @columns)
 
-  <data_table.Table table={@table} label="Pads on each face" class="pad-table" cards={false}>
+  <data_table.Table table={@table} label="Pads on each face" class="pad-table">
     view cell(it, field) {
       match field {
         "face" => "{it.face.label}"

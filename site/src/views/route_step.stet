@@ -1,7 +1,7 @@
 // The doors that the crate has to pass.
 import icons { Icon }
 import extra/sortable { Sortable }
-import ../rules/design { Door }
+import ../rules/design { Door, max_length, max_opening, min_opening }
 import ../workshop
 import ./doorway { Doorways }
 
@@ -16,6 +16,7 @@ pub view RouteStep() {
       } else {
         "This crate may be tipped, but only where it won't pass upright."
       }
+      " Give each door's clear opening in mm."
     </p>
   </hgroup>
   <Doorways of={workshop.built} trolley={@route.trolley}/>
@@ -41,6 +42,8 @@ pub view RouteStep() {
       "Trolley height, mm"
       <input
         type="number"
+        min="0"
+        max={max_length}
         value={@route.trolley}
         on.change={workshop.change(it => it.route.trolley = value)}
       />
@@ -72,6 +75,8 @@ view DoorFields(door: Door) {
       <input
         type="number"
         aria-label="Width of {door.title()}"
+        min={min_opening}
+        max={max_opening}
         value={door.width}
         on.change={change(door.id, it => it.width = value)}
       />
@@ -81,6 +86,8 @@ view DoorFields(door: Door) {
       <input
         type="number"
         aria-label="Height of {door.title()}"
+        min={min_opening}
+        max={max_opening}
         value={door.height}
         on.change={change(door.id, it => it.height = value)}
       />

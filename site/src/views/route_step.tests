@@ -33,7 +33,7 @@ test "each door's clearance is given and drawn" {
 test "a low door stops the crate, unless it may be tipped" {
   tab = open_route()
   enter(tab, "Height of Store room", "900")
-  expect tightest_door(tab) == ["Store room", "199 mm short in height"]
+  expect tightest_door(tab) == ["Store room", "199 mm too low"]
   expect tab.has_text(css(".findings"), "It won't pass upright, and mustn't be tipped.")
   expect tab.texts(css(".doorways small")).all(pose => pose.starts_with("Upright"))
 

@@ -15,7 +15,7 @@ fn open_text(tab: BrowserTab, text: Str) {
 
 test "each example shows a different problem, and Undo brings back the work before it" {
   (name, expected) = each(
-    ("Landscape in a gilt frame", "Store room: 119 mm short in height."),
+    ("Landscape in a gilt frame", "Store room: 119 mm too low."),
     ("Limestone relief", "Aircraft hold: passes only if tipped."),
     ("Beetle in a glazed case", "Front can't be padded."),
     ("Untitled object", ""),

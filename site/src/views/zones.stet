@@ -1,6 +1,6 @@
 // The object's untouchable areas, a face at a time.
 import icons { Icon }
-import ../rules/design { Zone, max_zones }
+import ../rules/design { Zone, max_length, max_zones }
 import ../rules/rect { Rect }
 import ../selection
 import ../workshop
@@ -74,15 +74,30 @@ view ZoneFields(zone: Zone, number: Int) {
     <div class="fields">
       <label>
         "Across"
-        <input type="number" value={zone.x} on.change={change(zone.id, it => it.x = value)}/>
+        <input
+          type="number"
+          min="0"
+          max={max_length}
+          value={zone.x}
+          on.change={change(zone.id, it => it.x = value)}
+        />
       </label>
       <label>
-        "Up" <input type="number" value={zone.y} on.change={change(zone.id, it => it.y = value)}/>
+        "Up"
+        <input
+          type="number"
+          min="0"
+          max={max_length}
+          value={zone.y}
+          on.change={change(zone.id, it => it.y = value)}
+        />
       </label>
       <label>
         "Wide"
         <input
           type="number"
+          min="1"
+          max={max_length}
           value={zone.width}
           on.change={change(zone.id, it => it.width = value)}
         />
@@ -91,6 +106,8 @@ view ZoneFields(zone: Zone, number: Int) {
         "High"
         <input
           type="number"
+          min="1"
+          max={max_length}
           value={zone.height}
           on.change={change(zone.id, it => it.height = value)}
         />
