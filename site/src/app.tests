@@ -125,3 +125,15 @@ test "nothing that's done at random breaks the page" {
   helpers.go_to(tab, each(Step.all).label)
   tab.run_random_steps(20)
 }
+
+test "a drag turns the cutaway until it's let go" {
+  tab = open_tab("/")
+  picture = css(".cutaway > svg")
+  tab.point_at(picture, 400.0, 200.0)
+  tab.pointer_down()
+  tab.point_at(picture, 300.0, 200.0)
+  tab.pointer_up()
+  turned = tab.value("Turn")
+  tab.point_at(picture, 200.0, 200.0)
+  expect (turned.to_float() else 0.0) > 32.0 and tab.value("Turn") == turned
+}
