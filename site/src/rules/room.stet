@@ -4,7 +4,6 @@ import ./rect { Rect }
 // The largest rectangles left of, right of, below and above an obstacle. They overlap at the
 // corners.
 fn around(room: Rect, obstacle: Rect) -> List<Rect> {
-  if room.is_clear_of(obstacle) { return [room] }
   [
     Rect { ..room, width: obstacle.x - room.x },
     Rect { ..room, x: obstacle.right(), width: room.right() - obstacle.right() },
@@ -13,33 +12,39 @@ fn around(room: Rect, obstacle: Rect) -> List<Rect> {
   ]
 }
 
-// Drops each rectangle that's inside another, which keeps the search small.
-fn outermost(rects: [Rect]) -> List<Rect> {
-  var kept = List<Rect>()
-  for candidate in rects.sorted_by(it => -it.area()) {
-    if not kept.any(larger => larger.contains(candidate)) { kept.push(candidate) }
+// Takes an obstacle out of the clear rectangles. A new piece that's inside another is dropped,
+// which keeps the search small.
+fn take_out(edit clear: List<Rect>, obstacle: Rect, least_side: Int) {
+  pieces =
+    clear.filter(room => not room.is_clear_of(obstacle)).flat_map(room => around(room, obstacle))
+  clear.retain(room => room.is_clear_of(obstacle))
+  for piece in pieces.sorted_by(it => -it.area()) {
+    if piece.short_side() < least_side or clear.any(room => room.contains(piece)) { continue }
+    clear.push(piece)
   }
-
-  kept
 }
 
-// The largest clear rectangle that's at least `least_side` each way.
-pub fn largest_patch(region: Rect, obstacles: [Rect], least_side: Int) -> Rect? {
-  if region.short_side() < least_side { return none }
+// Each clear rectangle that's at least `least_side` each way, and can't be made any larger.
+fn clear_rects(region: Rect, obstacles: [Rect], least_side: Int) -> List<Rect> {
+  if region.short_side() < least_side { return [] }
   var clear: List<Rect> = [region]
-  for obstacle in obstacles {
-    pieces = clear.flat_map(room => around(room, obstacle))
-    clear = outermost(pieces.filter(piece => piece.short_side() >= least_side))
-  }
+  for obstacle in obstacles { take_out(edit clear, obstacle, least_side) }
+  clear
+}
 
-  clear.first()
+pub fn largest_patch(region: Rect, obstacles: [Rect], least_side: Int) -> Rect? {
+  clear_rects(region, obstacles, least_side).max_by(it => it.area())
 }
 
 // Takes the largest clear rectangle again and again, until there's no room for another.
 pub fn patches(region: Rect, obstacles: [Rect], least_side: Int) -> List<Rect> {
   require least_side > 0
 
-  var taken: List<Rect> = copy obstacles
-  while largest_patch(region, taken, least_side) is some(patch) { taken.push(patch) }
-  taken[obstacles.size..]
+  var clear = clear_rects(region, obstacles, least_side), found = List<Rect>()
+  while clear.max_by(it => it.area()) is some(patch) {
+    found.push(patch)
+    take_out(edit clear, patch, least_side)
+  }
+
+  found
 }

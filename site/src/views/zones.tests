@@ -1,5 +1,8 @@
+import json
 import test_tabs { BrowserTab, css, open_tab }
+import ../examples
 import ../helpers { enter, headlines }
+import ../rules/rect { Rect }
 
 with test_tabs
 
@@ -76,4 +79,18 @@ test "a face that's all untouchable is flagged and bare, until the area is remov
   enter(tab, "Name of area 1", "Paper label")
   tab.click("Remove Paper label")
   expect headlines(tab).is_empty() and tab.count(css("{editor} .pad")) == 4
+}
+
+test "a face that's peppered with as many areas as are allowed is still padded" {
+  var plan = examples.clock
+  plan.route.doors.clear()
+  (plan.object.width, plan.object.height) = (5000, 5000)
+  for at in 0..100 {
+    plan.object.add_zone(:front, Rect { x: at * 1877 % 4900, y: at * 83, width: 20, height: 20 })
+  }
+
+  tab = open_tab("/")
+  tab.store(:local, "design", json.encode(plan))
+  expect tab.is_disabled("Add an area") and headlines(tab).is_empty()
+  expect tab.count(css("{editor} .pad")) == 4
 }
