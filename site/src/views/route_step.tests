@@ -28,6 +28,10 @@ test "each door's clearance is given and drawn" {
     "586 mm to spare in width",
   ]
   expect drawn_mm(tab, ".opening") == ["820", "2040"] and drawn_mm(tab, ".facet") == ["514", "949"]
+
+  // The floor is at 135, and the lid is 150 + 949 mm above it.
+  lid = tab.attribute(css(".doorways li:first-child .facet"), "y")?.to_float()
+  expect lid?.to_fixed(2) == "80.05"
 }
 
 test "a low door stops the crate, unless it may be tipped" {
