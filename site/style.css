@@ -154,7 +154,6 @@ svg .paint-zone { fill: url(#hatching); stroke: var(--untouchable); stroke-width
 /* Wide windows, narrow ones and paper */
 
 .toolbar { --gap: 0.25rem }
-.toolbar label:has(:focus-visible) { outline: 2px solid var(--primary) }
 
 @media screen and (width >= 62rem) {
   .result { position: sticky; top: 1rem }

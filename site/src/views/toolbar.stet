@@ -2,13 +2,12 @@
 import browser
 import icons { Icon }
 import json
+import uploads
 import widgets/menus
 import widgets/toasts
 import ../examples
 import ../rules/design { Design }
 import ../workshop
-
-var files_read = 0
 
 fn start_from(chosen: Design) {
   if chosen == workshop.plan { return }
@@ -25,10 +24,6 @@ action open_file(file: File) {
   } else {
     toasts.show("That file isn't a crate design.", kind: :error)
   }
-
-  // A new key replaces the field, so that the same file can be chosen again.
-  @files_read += 1
-  Window.focus("open")
 }
 
 fn save_file() {
@@ -43,17 +38,14 @@ pub view Toolbar() {
         <menus.MenuItem on.click={start_from(example)}>{example.object.title()}</menus.MenuItem>
       }
     </menus.Menu>
-    <label class="button ghost">
+    <uploads.FileButton
+      class="ghost"
+      accept=".json"
+      multiple={false}
+      on.files={for file in value { open_file(file) }}
+    >
       <Icon name={icons.folder_open}/>"Open"
-      <input
-        type="file"
-        id="open"
-        class="sr-only"
-        accept=".json"
-        key={@files_read}
-        on.change={for file in event.files { open_file(file) }}
-      />
-    </label>
+    </uploads.FileButton>
     <button class="ghost" on.click={save_file()}><Icon name={icons.save}/>"Save"</button>
     <button
       class="ghost icon"

@@ -1,4 +1,4 @@
-import test_tabs { BrowserTab, open_tab, role }
+import test_tabs { BrowserTab, css, open_tab, role }
 import ../helpers { enter, headlines, outside_size }
 
 with test_tabs
@@ -10,7 +10,7 @@ fn open_example(tab: BrowserTab, name: Str) {
 
 fn open_text(tab: BrowserTab, text: Str) {
   tab.add_file("crate.json", "application/json", text.bytes)
-  tab.type("Open", "crate.json")
+  tab.type(css("input[type=file]"), "crate.json")
 }
 
 test "each example shows a different problem, and Undo brings back the work before it" {
