@@ -44,6 +44,10 @@ pub fn Block.sized(width: Int, depth: Int, height: Int) -> Block {
 }
 
 pub fn Block.length(self, axis: Axis) -> Int {
+  claim if axis == :width { @x.from + result == @x.to }
+  claim if axis == :depth { @y.from + result == @y.to }
+  claim if axis == :height { @z.from + result == @z.to }
+
   match axis {
     :width => @x.length()
     :depth => @y.length()
@@ -54,6 +58,10 @@ pub fn Block.length(self, axis: Axis) -> Int {
 pub fn Block.volume(self) -> Int { @x.length() * @y.length() * @z.length() }
 
 pub fn Block.grown(self, margin: Int) -> Block {
+  claim @x.from - result.x.from == margin and result.x.to - @x.to == margin
+  claim @y.from - result.y.from == margin and result.y.to - @y.to == margin
+  claim @z.from - result.z.from == margin and result.z.to - @z.to == margin
+
   Block { x: @x.grown(margin), y: @y.grown(margin), z: @z.grown(margin) }
 }
 
@@ -64,6 +72,13 @@ pub spec fn Block.fills(self, point: Point) -> Bool {
 
 // The whole of one face.
 pub fn Block.outline(self, face: Face) -> Rect {
+  claim result.x == 0 and result.y == 0
+  claim (result.width, result.height) == match face {
+    :front | :back => (@length(:width), @length(:height))
+    :left | :right => (@length(:depth), @length(:height))
+    :top | :bottom => (@length(:width), @length(:depth))
+  }
+
   width = if face.axis == :width { @y.length() } else { @x.length() }
   height = if face.axis == :height { @y.length() } else { @z.length() }
   Rect { x: 0, y: 0, width, height }

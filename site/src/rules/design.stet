@@ -1,6 +1,6 @@
 // All that the registrar enters. Everything else is worked out from a Design.
 import json { Json }
-import ./block { Block, Face }
+import ./block { Block, Face, Point }
 import ./foam { Foam, Grams, Thickness }
 import ./materials { InnerBox, Insulation, Plywood, Skids }
 import ./rect { Rect }
@@ -32,7 +32,18 @@ pub data Zone is Json {
   height: Extent,
 }
 
-pub fn Zone.rect(self) -> Rect { Rect { x: @x, y: @y, width: @width, height: @height } }
+// Whether the registrar marked the square millimetre that's this far across and up its face.
+pub spec fn Zone.marks(self, across: Int, up: Int) -> Bool {
+  0 <= across - @x < @width and 0 <= up - @y < @height
+}
+
+pub fn Zone.rect(self) -> Rect {
+  claim every across: Int {
+    every up: Int { result.covers(across, up) == @marks(across, up) }
+  }
+
+  Rect { x: @x, y: @y, width: @width, height: @height }
+}
 
 pub fn Zone.title(self) -> Text {
   if @name.is_blank() { "Unnamed area" } else { @name }
@@ -57,9 +68,21 @@ pub fn Object.title(self) -> Text {
   if @name.is_blank() { "Untitled object" } else { @name }
 }
 
-pub fn Object.block(self) -> Block { Block.sized(@width, @depth, @height) }
+pub fn Object.block(self) -> Block {
+  claim every it: Point {
+    result.fills(it) == (0 <= it.x < @width and 0 <= it.y < @depth and 0 <= it.z < @height)
+  }
 
-pub fn Object.grams(self) -> Grams { @weight.units * 10 }
+  Block.sized(@width, @depth, @height)
+}
+
+pub fn Object.grams(self) -> Grams {
+  // There are a thousand to the kilogram, however many decimal places a weight is given to.
+  spec kilogram = Hundredths(1)
+  claim result * kilogram.units == 1000 * @weight.units
+
+  @weight.units * 10
+}
 
 pub fn Object.zones_on(self, face: Face) -> List<Zone> { @zones.filter(zone => zone.face == face) }
 
@@ -84,9 +107,16 @@ pub data Packing is Json {
   skids: Skids = :forklift,
 }
 
-pub fn Packing.foam_for(self, face: Face) -> Foam { @face_foams.get(face) else @foam }
+pub fn Packing.foam_for(self, face: Face) -> Foam {
+  claim every other, kind in @face_foams { other != face or result == kind }
+  claim @face_foams.has(face) or result == @foam
+
+  @face_foams.get(face) else @foam
+}
 
 pub fn Packing.use_everywhere(edit self, kind: Foam) {
+  claim every face: Face { @foam_for(face) == kind }
+
   @foam = kind
   @face_foams.clear()
 }

@@ -93,3 +93,20 @@ test "no load falls between one foam's range and the next" (thickness: Thickness
   at = each(1..Foam.all.size)
   expect rating(Foam.all[at], thickness).low <= rating(Foam.all[at - 1], thickness).high
 }
+
+// The claims read their ranges from the table too, so they can't catch a slip in it.
+test "a firmer foam takes more load, and a thicker pad takes more and passes on less shock" {
+  (kind, size) = (each(0..Foam.all.size), each(0..Thickness.all.size))
+  it = rating(Foam.all[kind], Thickness.all[size])
+  expect 2 * it.low <= it.high <= 6 * it.low
+  if kind > 0 {
+    softer = rating(Foam.all[kind - 1], Thickness.all[size])
+    expect softer.low < it.low and softer.best < it.best and softer.high < it.high
+  }
+
+  if size > 0 {
+    thinner = rating(Foam.all[kind], Thickness.all[size - 1])
+    expect thinner.low < it.low and thinner.best < it.best and thinner.high < it.high
+    expect thinner.shock > it.shock
+  }
+}

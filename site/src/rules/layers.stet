@@ -42,6 +42,14 @@ pub fn stack(object: Object, packing: Packing) -> Stack {
     result.outside.length(axis) == Layer.all.sum(layer => added(object, packing, layer, axis))
   }
 
+  // That's the object, four layers on each side of it, and then the battens or the skids.
+  spec side =
+    packing.thickness.mm + packing.inner_box.mm + packing.insulation.mm + packing.plywood.mm
+  claim result.outside.length(:width) == object.width + 2 * (side + batten_thickness)
+  claim result.outside.length(:depth) == object.depth + 2 * (side + batten_thickness)
+  claim result.outside.length(:height)
+    == packing.skids.mm + side + object.height + side + batten_thickness
+
   // The object and its pads fill the cavity, so that it's neither squeezed nor loose.
   claim result.pads.x.length() == object.width + 2 * packing.thickness.mm
   claim result.pads.y.length() == object.depth + 2 * packing.thickness.mm
