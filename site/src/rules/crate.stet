@@ -86,6 +86,14 @@ pub fn build(plan: Design) -> Crate {
       == Layer.all.sum(layer => layers.added(plan.object, plan.packing, layer, axis))
   }
 
+  // Each of the route's doors is checked in turn, against the outside size on the trolley.
+  claim result.passages.size == plan.route.doors.size
+  claim every at, it in result.passages {
+    it.door == plan.route.doors[at]
+      and it.measures(result.stack.outside, plan.route.trolley)
+      and it.is_best(result.stack.outside, plan.object.keeps_upright, plan.route.trolley)
+  }
+
   claim if plan.object.keeps_upright {
     every it in result.passages { it.pose.up == :height }
   }

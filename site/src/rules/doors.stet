@@ -20,10 +20,19 @@ pub fn Pose.is_tipped(self) -> Bool { @up != :height }
 // How the crate meets one door. The spare room is negative where the crate is too large.
 pub data Passage { door: Door, pose: Pose, spare_width: Int, spare_height: Int }
 
-pub fn Passage.spare(self) -> Int { min(@spare_width, @spare_height) }
+pub fn Passage.spare(self) -> Int {
+  claim result <= @spare_width and result <= @spare_height
+  claim result == @spare_width or result == @spare_height
+
+  min(@spare_width, @spare_height)
+}
 
 // A crate that's exactly the size of the opening would jam.
-pub fn Passage.fits(self) -> Bool { @spare() > 0 }
+pub fn Passage.fits(self) -> Bool {
+  claim result == (@spare_width >= 1 and @spare_height >= 1)
+
+  @spare() > 0
+}
 
 pub type Verdict = clear | tight | tipped | blocked
 
@@ -35,6 +44,29 @@ pub fn Passage.verdict(self) -> Verdict {
 
 spec fn goes_through(crate: Block, trolley: Int, door: Door, up: Axis, across: Axis) -> Bool {
   up != across and crate.length(across) < door.width and crate.length(up) + trolley < door.height
+}
+
+// The millimetres to spare are what's left of the opening by this crate, on this trolley.
+pub spec fn Passage.measures(self, crate: Block, trolley: Int) -> Bool {
+  @pose.up != @pose.across
+    and crate.length(@pose.across) + @spare_width == @door.width
+    and trolley + crate.length(@pose.up) + @spare_height == @door.height
+}
+
+// This way round is allowed, and no other that's allowed leaves more room. Tipping is allowed only
+// for a crate that needn't be kept upright, at a door that it won't pass upright.
+pub spec fn Passage.is_best(self, crate: Block, keeps_upright: Bool, trolley: Int) -> Bool {
+  fits_upright = goes_through(crate, trolley, @door, :height, :width)
+    or goes_through(crate, trolley, @door, :height, :depth)
+  may_tip = not keeps_upright and not fits_upright
+  (may_tip or @pose.up == :height) and every up: Axis {
+    every across: Axis {
+      if up != across and (may_tip or up == :height) {
+        min(@door.width - crate.length(across), @door.height - trolley - crate.length(up))
+          <= min(@spare_width, @spare_height)
+      }
+    }
+  }
 }
 
 fn attempt(crate: Block, trolley: Int, door: Door, pose: Pose) -> Passage {
@@ -60,6 +92,9 @@ fn pass(crate: Block, keeps_upright: Bool, trolley: Int, door: Door) -> Passage 
   // A door is called blocked only if no way that's allowed gets the crate through.
   claim if not result.fits() { not fits_upright and (keeps_upright or not fits_somehow) }
 
+  claim result.door == door and result.measures(crate, trolley)
+  claim result.is_best(crate, keeps_upright, trolley)
+
   upright =
     roomier(attempt(crate, trolley, door, :end_first), attempt(crate, trolley, door, :front_first))
   if keeps_upright or upright.fits() { return upright }
@@ -78,6 +113,10 @@ fn pass(crate: Block, keeps_upright: Bool, trolley: Int, door: Door) -> Passage 
 pub fn travel(crate: Block, keeps_upright: Bool, route: Route) -> List<Passage> {
   claim result.size == route.doors.size
   claim every at, passage in result { passage.door == route.doors[at] }
+  claim every passage in result {
+    passage.measures(crate, route.trolley) and passage.is_best(crate, keeps_upright, route.trolley)
+  }
+
   claim if keeps_upright {
     every passage in result { passage.pose.up == :height }
   }
@@ -88,6 +127,10 @@ pub fn travel(crate: Block, keeps_upright: Bool, route: Route) -> List<Passage> 
 // A door that blocks the crate is tighter than one that makes it tip, and that's tighter than any
 // that it passes upright, however much room the tipping leaves.
 fn Passage.ease(self) -> Int {
+  claim (result == 0) == not @fits()
+  claim (result == 1) == (@fits() and @pose.up != :height)
+  claim (result == 2) == (@fits() and @pose.up == :height)
+
   if not @fits() { 0 } else if @pose.is_tipped() { 1 } else { 2 }
 }
 

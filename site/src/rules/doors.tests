@@ -37,3 +37,27 @@ test "a door that makes the crate tip is tighter than one that it passes upright
   route = Route { doors: [door(800, 2500), door(3000, 2000, id: 2)] }
   expect tightest(travel(tall, false, route))?.door.id == 2
 }
+
+test "of two ways round with the same headroom, the one with more width is taken" {
+  passage = pass(Block.sized(700, 1200, 2100), true, 0, door(1500, 2110))
+  expect (passage.pose, passage.spare_width, passage.spare_height) == (:front_first, 800, 10)
+}
+
+// The handlers go by these words, which no claim reads.
+test "a way round is named for the side that's down, and the side that leads" {
+  pose = each(Pose.all)
+  stance = match pose.up {
+    :height => "Upright"
+    :width => "On its end"
+    :depth => "On its back"
+  }
+
+  along = Axis.all.filter(axis => axis != pose.up and axis != pose.across)[0]
+  leading = match along {
+    :height => "lid"
+    :width => "end"
+    :depth => "front"
+  }
+
+  expect pose.label == "{stance}, {leading} first"
+}
