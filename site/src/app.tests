@@ -68,6 +68,25 @@ test "the faces that are too small for a heavy object are flagged" {
   ]
 }
 
+test "every problem is listed, with the dangers first and no all-clear" {
+  tab = open_tab("/")
+  enter(tab, "Weight, kg", "110")
+  helpers.go_to(tab, "Route")
+
+  // The crate is 514 mm deep.
+  for (door, width) in [("Store room", "563"), ("Goods lift", "514"), ("Gallery", "500")] {
+    enter(tab, "Width of {door}", width)
+  }
+
+  expect headlines(tab) == [
+    "Top can't be padded.",
+    "Goods lift: nothing to spare in width.",
+    "Gallery: 14 mm too narrow.",
+    "Store room: 49 mm to spare in width.",
+  ]
+  expect tab.count(css(".findings .is-danger")) == 3 and tab.count(css(".is-sound")) == 0
+}
+
 test "a change can be undone and redone, and outlasts a reload" {
   tab = open_tab("/")
   enter(tab, "Width, mm", "500")

@@ -12,15 +12,65 @@ pub type Subject = pads(Face) | zones(Face) | route
 
 pub data Finding { severity: Severity, subject: Subject, headline: Text, detail: Text }
 
-// The dangers come first.
+// Every face is padded and steady, every door is passed upright with room for hands, and every
+// untouchable area is on its face.
+spec fn is_all_clear(of: Crate) -> Bool {
+  (every it in of.cushions { it.padding is :padded(_) and not it.is_lopsided() })
+    and (every it in of.passages { it.pose.up == :height and it.spare() >= 50 })
+    and every it in of.object.zones { of.object.block().outline(it.face).contains(it.rect()) }
+}
+
+spec fn dangers(found: [Finding], subject: Subject) -> Int {
+  found.count(it => it.severity == :danger and it.subject == subject)
+}
+
 pub fn about(of: Crate) -> List<Finding> {
-  found = of.cushions.filter_map(about_pads)
-    + of.passages.filter_map(passage => about_door(passage, of.object.keeps_upright))
-    + of.object.zones.filter_map(zone => about_zone(zone, of.object))
+  // Each flagged face gives a danger, and so does each blocked door. Nothing else does.
+  claim every face: Face {
+    dangers(result, :pads(face))
+      == of.cushions.count(it => it.face == face and it.padding is :flagged(_))
+  }
+
+  claim dangers(result, :route) == of.passages.count(it => not it.fits())
+  claim every face: Face { dangers(result, :zones(face)) == 0 }
+
+  // The page gives its all-clear when there are no findings.
+  claim result.is_empty() == is_all_clear(of)
+
+  // The dangers come first.
+  claim every at in 1..result.size {
+    result[at - 1].severity == :danger or result[at].severity == :warning
+  }
+
+  on_pads = of.cushions.filter_map(about_pads)
+  on_doors = of.passages.filter_map(passage => about_door(passage, of.object.keeps_upright))
+  on_zones = of.object.zones.filter_map(zone => about_zone(zone, of.object))
+  prove every face: Face {
+    dangers(on_pads, :pads(face))
+      == of.cushions.count(it => it.face == face and it.padding is :flagged(_))
+  }
+
+  prove dangers(on_doors, :route) == of.passages.count(it => not it.fits())
+  prove dangers(on_pads, :route) == 0
+  prove every face: Face { dangers(on_pads, :zones(face)) == 0 }
+  prove every subject: Subject { subject == :route or dangers(on_doors, subject) == 0 }
+  prove every subject: Subject { dangers(on_zones, subject) == 0 }
+  prove every subject: Subject {
+    dangers(on_pads + on_doors + on_zones, subject)
+      == dangers(on_pads, subject) + dangers(on_doors, subject)
+  }
+
+  found = on_pads + on_doors + on_zones
   found.sorted_by(finding => Int(finding.severity))
 }
 
 pub fn about_pads(cushion: Cushion) -> Finding? {
+  claim (result is none) == (cushion.padding is :padded(_) and not cushion.is_lopsided())
+  claim if result is some(it) {
+    it.subject == :pads(cushion.face)
+      and (it.severity == :danger) == (cushion.padding is :flagged(_))
+  }
+
   subject = Subject.pads(cushion.face)
   if cushion.padding is :flagged(flag) {
     headline = "{cushion.face.label} can't be padded."
@@ -43,6 +93,11 @@ pub fn about_pads(cushion: Cushion) -> Finding? {
 }
 
 fn about_door(passage: Passage, keeps_upright: Bool) -> Finding? {
+  claim (result is none) == (passage.pose.up == :height and passage.spare() >= 50)
+  claim if result is some(it) {
+    it.subject == :route and (it.severity == :danger) == not passage.fits()
+  }
+
   (severity, problem, detail) = match passage.verdict() {
     :clear => return none
     :tight => (Severity.warning, words.clearance(passage), "There's no room for hands.")
@@ -58,6 +113,9 @@ fn about_door(passage: Passage, keeps_upright: Bool) -> Finding? {
 // An area can be left hanging off its face by a slip of the keys, or when the object is made
 // smaller.
 fn about_zone(zone: Zone, object: Object) -> Finding? {
+  claim (result is none) == object.block().outline(zone.face).contains(zone.rect())
+  claim if result is some(it) { it.severity == :warning }
+
   if object.block().outline(zone.face).contains(zone.rect()) { return none }
   Finding {
     severity: :warning,

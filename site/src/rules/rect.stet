@@ -33,6 +33,11 @@ pub fn Rect.contains(self, other: Rect) -> Bool {
     }
   }
 
+  // It's false only if a corner sticks out.
+  claim result
+    or not @covers(other.x, other.y)
+    or not @covers(other.x + other.width - 1, other.y + other.height - 1)
+
   @x <= other.x and other.right() <= @right() and @y <= other.y and other.top() <= @top()
 }
 
