@@ -84,9 +84,38 @@ pub fn Block.outline(self, face: Face) -> Rect {
   Rect { x: 0, y: 0, width, height }
 }
 
-// A slab that lies against a face. Each face is measured as it's seen from outside, and the top and
-// the bottom as if the block had been tilted to show them to someone at its front.
+// How far a cubic millimetre is across a face, up it and out from it. One that lies against the
+// face is 0 out.
+pub spec data Place { across: Int, up: Int, out: Int }
+
+// Each face is measured as it's seen from outside, and the top and the bottom as if the block had
+// been tilted to show them to someone at its front.
+pub spec fn Block.place_of(self, point: Point, face: Face) -> Place {
+  (from_left, from_right) = (point.x - @x.from, @x.to - 1 - point.x)
+  (from_front, from_back) = (point.y - @y.from, @y.to - 1 - point.y)
+  (from_bottom, from_top) = (point.z - @z.from, @z.to - 1 - point.z)
+  match face {
+    :front => Place { across: from_left, up: from_bottom, out: -1 - from_front }
+    :back => Place { across: from_right, up: from_bottom, out: -1 - from_back }
+    :left => Place { across: from_back, up: from_bottom, out: -1 - from_left }
+    :right => Place { across: from_front, up: from_bottom, out: -1 - from_right }
+    :top => Place { across: from_left, up: from_front, out: -1 - from_top }
+    :bottom => Place { across: from_left, up: from_back, out: -1 - from_bottom }
+  }
+}
+
+// Whether this block covers just that rectangle of another's face, to that thickness.
+pub spec fn Block.lies_on(self, other: Block, face: Face, rect: Rect, thickness: Int) -> Bool {
+  every point: Point {
+    place = other.place_of(point, face)
+    @fills(point) == (rect.covers(place.across, place.up) and 0 <= place.out < thickness)
+  }
+}
+
+// A slab that lies against a face.
 pub fn Block.slab(self, face: Face, rect: Rect, thickness: Int) -> Block {
+  claim result.lies_on(self, face, rect, thickness)
+
   across = @x.from_start(rect.x, rect.width)
   up = @z.from_start(rect.y, rect.height)
   match face {

@@ -1,5 +1,5 @@
 // Works out the whole crate from a design.
-import ./block { Face }
+import ./block { Block, Face }
 import ./design { Design, Hundredths, Object, Packing }
 import ./doors { Passage }
 import ./foam { Foam }
@@ -45,8 +45,29 @@ spec fn Cushion.protects(self, object: Object, packing: Packing) -> Bool {
     }
 }
 
+// Its need is that of this object in this packing, and any pads meet it.
+spec fn Cushion.is_for(self, object: Object, packing: Packing) -> Bool {
+  @foam == packing.foam_for(@face)
+    and @need.face == object.block().outline(@face)
+    and @need.zones == object.zones.filter(zone => zone.face == @face).map(zone => zone.rect())
+    and @need.weight == object.grams()
+    and @need.rating == foam.rating(@foam, packing.thickness)
+    and @need.thickness == packing.thickness.mm
+    and if @padding is :padded(pads) { @need.is_met_by(pads) } else { true }
+}
+
+// The foam parts on this face are its pads, one for one, each in its place on the object.
+spec fn Cushion.is_placed(self, object: Block, among: [Part]) -> Bool {
+  placed = among.filter(part => part.layer == :pads and part.face == @face)
+  :padded(pads) = @padding else return placed.size == 0
+  placed.size == pads.size and every at, part in placed {
+    part.stock == :soft(@foam) and part.block.lies_on(object, @face, pads[at], @need.thickness)
+  }
+}
+
 pub fn cushion(object: Object, packing: Packing, face: Face) -> Cushion {
   claim result.face == face and result.protects(object, packing)
+  claim result.is_for(object, packing)
 
   kind = packing.foam_for(face)
   need = Need {
@@ -81,6 +102,12 @@ pub fn build(plan: Design) -> Crate {
     it.face == Face.all[at] and it.protects(plan.object, plan.packing)
   }
 
+  claim result.object == plan.object and result.stack.object == plan.object.block()
+  claim every it in result.cushions { it.is_for(plan.object, plan.packing) }
+
+  // The pads that are drawn, weighed and cut are those same pads, and no others.
+  claim every it in result.cushions { it.is_placed(result.stack.object, result.parts) }
+
   claim every axis: block.Axis {
     result.stack.outside.length(axis)
       == Layer.all.sum(layer => layers.added(plan.object, plan.packing, layer, axis))
@@ -103,13 +130,54 @@ pub fn build(plan: Design) -> Crate {
   Crate {
     object: plan.object,
     stack,
-    parts: cushions.flat_map(it => pad_parts(stack, it)) + parts.casing(stack, plan.packing),
+    parts: all_parts(stack, plan.packing, cushions),
     cushions,
     passages: doors.travel(stack.outside, plan.object.keeps_upright, plan.route),
   }
 }
 
+fn all_parts(stack: Stack, packing: Packing, cushions: [Cushion]) -> List<Part> {
+  proved require every at, it in cushions { Int(it.face) == at }
+  claim every it in cushions { it.is_placed(stack.object, result) }
+
+  var pads = List<Part>()
+  for at, next in cushions {
+    invariant every part in pads { Int(part.face) < at }
+    invariant every it in cushions[..at] { it.is_placed(stack.object, pads) }
+
+    more = pad_parts(stack, next)
+    proof joining_keeps_placed(next, stack.object, pads, more)
+    prove every it in cushions[..at] { it.is_placed(stack.object, pads + more) } by {
+      joining_keeps_placed(it, stack.object, pads, more)
+    }
+
+    pads += more
+  }
+
+  casing = parts.casing(stack, packing)
+  prove every it in cushions { it.is_placed(stack.object, pads + casing) } by {
+    joining_keeps_placed(it, stack.object, pads, casing)
+  }
+
+  pads + casing
+}
+
+proof fn joining_keeps_placed(of: Cushion, object: Block, a: [Part], b: [Part]) {
+  claim if of.is_placed(object, a)
+      and every part in b { part.layer != :pads or part.face != of.face } {
+    of.is_placed(object, a + b)
+  }
+
+  claim if of.is_placed(object, b)
+      and every part in a { part.layer != :pads or part.face != of.face } {
+    of.is_placed(object, a + b)
+  }
+}
+
 fn pad_parts(stack: Stack, of: Cushion) -> List<Part> {
+  claim every part in result { part.layer == :pads and part.face == of.face }
+  claim of.is_placed(stack.object, result)
+
   slabs = of.pads().map(pad => stack.object.slab(of.face, pad, of.need.thickness))
   slabs.map(slab => Part { layer: :pads, face: of.face, stock: :soft(of.foam), block: slab })
 }

@@ -39,6 +39,10 @@ pub data Part { layer: Layer, face: Face, stock: Stock, block: Block }
 
 // Everything outside the pads.
 pub fn casing(stack: Stack, packing: Packing) -> List<Part> {
+  claim every part in result {
+    part.layer is not (:object | :pads) and part.stock is :rigid(_)
+  }
+
   var parts = List<Part>()
   if packing.inner_box.material is some(material) {
     parts += panels(:inner_box, material, stack.pads, packing.inner_box.mm)
