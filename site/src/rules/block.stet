@@ -70,6 +70,13 @@ pub spec fn Block.fills(self, point: Point) -> Bool {
   @x.from <= point.x < @x.to and @y.from <= point.y < @y.to and @z.from <= point.z < @z.to
 }
 
+// Whether all of it is outside one block and inside another.
+pub spec fn Block.is_between(self, inner: Block, outer: Block) -> Bool {
+  every point: Point {
+    not @fills(point) or (outer.fills(point) and not inner.fills(point))
+  }
+}
+
 // The whole of one face.
 pub fn Block.outline(self, face: Face) -> Rect {
   claim result.x == 0 and result.y == 0

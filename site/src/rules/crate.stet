@@ -1,6 +1,6 @@
 // Works out the whole crate from a design.
-import ./block { Block, Face }
-import ./design { Design, Hundredths, Object, Packing }
+import ./block { Block, Face, Point }
+import ./design { Design, Hundredths, Object, Packing, Zone }
 import ./doors { Passage }
 import ./foam { Foam }
 import ./layers { Layer, Stack }
@@ -8,6 +8,8 @@ import ./layouts
 import ./padding { Need, Padding }
 import ./parts { Part }
 import ./rect { Rect }
+
+part proofs/crate
 
 // The foam on one face of the object.
 pub data Cushion { key face: Face, foam: Foam, need: Need, padding: Padding }
@@ -96,6 +98,17 @@ pub type Crate {
   pub readonly passages: List<Passage>,
 }
 
+// This block lies against no square millimetre of the object that's marked by this zone.
+spec fn spares(piece: Block, object: Block, zone: Zone) -> Bool {
+  every point: Point {
+    place = object.place_of(point, zone.face)
+    not (piece.fills(point)
+      and place.out == 0
+      and zone.marks(place.across, place.up)
+      and object.outline(zone.face).covers(place.across, place.up))
+  }
+}
+
 pub fn build(plan: Design) -> Crate {
   claim result.cushions.size == Face.all.size
   claim every at, it in result.cushions {
@@ -108,6 +121,18 @@ pub fn build(plan: Design) -> Crate {
   // The pads that are drawn, weighed and cut are those same pads, and no others.
   claim every it in result.cushions { it.is_placed(result.stack.object, result.parts) }
 
+  // No part of any kind lies against an untouchable area.
+  claim every part in result.parts {
+    every zone in plan.object.zones { spares(part.block, plan.object.block(), zone) }
+  }
+
+  // No part takes the object's room, or sticks out past the size that the doors are checked for.
+  claim every part in result.parts {
+    part.block.is_between(result.stack.object, result.stack.outside)
+  }
+
+  // The layers that are added up are those that are built.
+  claim result.stack.is_nested(plan.packing) and parts.has_every_panel(result.parts, result.stack)
   claim every axis: block.Axis {
     result.stack.outside.length(axis)
       == Layer.all.sum(layer => layers.added(plan.object, plan.packing, layer, axis))
@@ -130,22 +155,37 @@ pub fn build(plan: Design) -> Crate {
   Crate {
     object: plan.object,
     stack,
-    parts: all_parts(stack, plan.packing, cushions),
+    parts: all_parts(plan.object, stack, plan.packing, cushions),
     cushions,
     passages: doors.travel(stack.outside, plan.object.keeps_upright, plan.route),
   }
 }
 
-fn all_parts(stack: Stack, packing: Packing, cushions: [Cushion]) -> List<Part> {
+fn all_parts(object: Object, stack: Stack, packing: Packing, cushions: [Cushion]) -> List<Part> {
   proved require every at, it in cushions { Int(it.face) == at }
+  proved require stack.object == object.block() and stack.is_nested(packing)
+  proved require every it in cushions {
+    it.protects(object, packing) and it.need.thickness == packing.thickness.mm
+  }
+
   claim every it in cushions { it.is_placed(stack.object, result) }
+  claim every part in result { is_harmless(part.block, object, stack) }
+  claim parts.has_every_panel(result, stack)
 
   var pads = List<Part>()
   for at, next in cushions {
     invariant every part in pads { Int(part.face) < at }
     invariant every it in cushions[..at] { it.is_placed(stack.object, pads) }
 
+    invariant every part in pads {
+      part.layer == :pads and is_harmless(part.block, object, stack)
+    }
+
     more = pad_parts(stack, next)
+    prove every index, part in more { is_harmless(part.block, object, stack) } by {
+      pad_is_harmless(next, index, part.block, object, packing, stack)
+    }
+
     proof joining_keeps_placed(next, stack.object, pads, more)
     prove every it in cushions[..at] { it.is_placed(stack.object, pads + more) } by {
       joining_keeps_placed(it, stack.object, pads, more)
@@ -155,23 +195,15 @@ fn all_parts(stack: Stack, packing: Packing, cushions: [Cushion]) -> List<Part> 
   }
 
   casing = parts.casing(stack, packing)
+  prove every part in casing { is_harmless(part.block, object, stack) } by {
+    casing_is_harmless(part.block, object, packing, stack)
+  }
+
   prove every it in cushions { it.is_placed(stack.object, pads + casing) } by {
     joining_keeps_placed(it, stack.object, pads, casing)
   }
 
   pads + casing
-}
-
-proof fn joining_keeps_placed(of: Cushion, object: Block, a: [Part], b: [Part]) {
-  claim if of.is_placed(object, a)
-      and every part in b { part.layer != :pads or part.face != of.face } {
-    of.is_placed(object, a + b)
-  }
-
-  claim if of.is_placed(object, b)
-      and every part in a { part.layer != :pads or part.face != of.face } {
-    of.is_placed(object, a + b)
-  }
 }
 
 fn pad_parts(stack: Stack, of: Cushion) -> List<Part> {

@@ -23,6 +23,27 @@ pub data Stack {
   outside: Block,
 }
 
+spec fn wraps(outer: Span, inner: Span, before: Int, after: Int) -> Bool {
+  inner.from < inner.to and outer.from == inner.from - before and outer.to == inner.to + after
+}
+
+spec fn surrounds(outer: Block, inner: Block, thickness: Int) -> Bool {
+  wraps(outer.x, inner.x, thickness, thickness)
+    and wraps(outer.y, inner.y, thickness, thickness)
+    and wraps(outer.z, inner.z, thickness, thickness)
+}
+
+// Each layer starts where the last one ends, and is as thick as was chosen on every side.
+pub spec fn Stack.is_nested(self, packing: Packing) -> Bool {
+  surrounds(@pads, @object, packing.thickness.mm)
+    and surrounds(@inner_box, @pads, packing.inner_box.mm)
+    and surrounds(@insulation, @inner_box, packing.insulation.mm)
+    and surrounds(@shell, @insulation, packing.plywood.mm)
+    and wraps(@outside.x, @shell.x, batten_thickness, batten_thickness)
+    and wraps(@outside.y, @shell.y, batten_thickness, batten_thickness)
+    and wraps(@outside.z, @shell.z, packing.skids.mm, batten_thickness)
+}
+
 // What one layer adds to one dimension, counting both sides. The page lists these.
 pub fn added(object: Object, packing: Packing, layer: Layer, axis: Axis) -> Int {
   match layer {
@@ -54,6 +75,8 @@ pub fn stack(object: Object, packing: Packing) -> Stack {
   claim result.pads.x.length() == object.width + 2 * packing.thickness.mm
   claim result.pads.y.length() == object.depth + 2 * packing.thickness.mm
   claim result.pads.z.length() == object.height + 2 * packing.thickness.mm
+
+  claim result.object == object.block() and result.is_nested(packing)
 
   pads = object.block().grown(packing.thickness.mm)
   inner_box = pads.grown(packing.inner_box.mm)
