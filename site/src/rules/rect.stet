@@ -15,8 +15,24 @@ pub spec fn Rect.covers(self, x: Int, y: Int) -> Bool {
   @x <= x < @x + @width and @y <= y < @y + @height
 }
 
+// Whether it's wholly to one side of the other, or above or below it.
+pub spec fn Rect.misses(self, other: Rect) -> Bool {
+  @x + @width <= other.x
+    or other.x + other.width <= @x
+    or @y + @height <= other.y
+    or other.y + other.height <= @y
+}
+
+pub spec fn Rect.is_inside(self, other: Rect) -> Bool {
+  other.x <= @x
+    and @x + @width <= other.x + other.width
+    and other.y <= @y
+    and @y + @height <= other.y + other.height
+}
+
 // Rectangles that only share an edge are clear of each other.
 pub fn Rect.is_clear_of(self, other: Rect) -> Bool {
+  claim result == @misses(other)
   claim if result {
     every x: Int {
       every y: Int { not (@covers(x, y) and other.covers(x, y)) }
@@ -27,6 +43,7 @@ pub fn Rect.is_clear_of(self, other: Rect) -> Bool {
 }
 
 pub fn Rect.contains(self, other: Rect) -> Bool {
+  claim result == other.is_inside(self)
   claim if result {
     every x: Int {
       every y: Int { @covers(x, y) or not other.covers(x, y) }
