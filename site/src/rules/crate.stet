@@ -47,7 +47,7 @@ spec fn Cushion.protects(self, object: Object, packing: Packing) -> Bool {
     }
 }
 
-// Its need is that of this object in this packing, and any pads meet it.
+// Its need is that of this object in this packing. Pads meet that need, or a flag is deserved.
 spec fn Cushion.is_for(self, object: Object, packing: Packing) -> Bool {
   @foam == packing.foam_for(@face)
     and @need.face == object.block().outline(@face)
@@ -55,7 +55,10 @@ spec fn Cushion.is_for(self, object: Object, packing: Packing) -> Bool {
     and @need.weight == object.grams()
     and @need.rating == foam.rating(@foam, packing.thickness)
     and @need.thickness == packing.thickness.mm
-    and if @padding is :padded(pads) { @need.is_met_by(pads) } else { true }
+    and match @padding {
+      :padded(pads) => @need.is_met_by(pads)
+      :flagged(flag) => @need.deserves(flag)
+    }
 }
 
 // The foam parts on this face are its pads, one for one, each in its place on the object.

@@ -19,7 +19,9 @@ pub table Thickness | mm: Int {
 
 // A foam protects under a static load from `low` to `high` pascals. It does best under `best`,
 // where a drop of 75 cm passes on `shock` times the force of gravity.
-pub data Rating { low: Int, best: Int, high: Int, shock: Int } where 0 < low <= best <= high
+// The range spans a doubling at least, so one more pad can't go from too little foam to too much.
+pub data Rating { low: Int, best: Int, high: Int, shock: Int }
+  where 0 < low <= best <= high and low <= high / 2
 
 pub table rating(foam: Foam, thickness: Thickness) -> Rating {
   :polyether          | :mm25  => Rating { low: 200, best: 350, high: 600, shock: 85 }

@@ -5,9 +5,12 @@ import ./layouts
 import ./rect { Rect }
 import ./room
 
+part proofs/padding
+
 // What one face's pads have to do. `face` starts at (0, 0), and `zones` are its untouchable areas.
 // A pad that's narrower than its `thickness` would buckle, so none may be.
 pub data Need { face: Rect, zones: List<Rect>, weight: Grams, rating: Rating, thickness: Int }
+  where thickness > 0
 
 // Why a face can't be padded:
 // - `no_patch`: there's nowhere for even the smallest pad.
@@ -48,6 +51,32 @@ pub spec fn Need.is_met_by(self, pads: [Rect]) -> Bool {
     and every pad in pads { pad.width >= @thickness and pad.height >= @thickness }
 }
 
+// Whether a pad could go here, whatever the load on it.
+pub spec fn Need.has_site(self, rect: Rect) -> Bool {
+  room.is_site(rect, @face, @zones, @thickness)
+}
+
+// Pads on all of these would leave no room for another.
+spec fn Need.is_filled_by(self, patches: [Rect]) -> Bool {
+  room.are_sites(patches, @face, @zones, @thickness) and every rect: Rect {
+    not @has_site(rect) or any patch in patches { not rect.misses(patch) }
+  }
+}
+
+// The reason that's given is true. For `too_heavy`, that much foam is overloaded, no one pad could
+// be larger, and it's what some layout has that fills the face. Another layout might have more.
+pub spec fn Need.deserves(self, flag: Flag) -> Bool {
+  match flag {
+    :no_patch => every rect: Rect { not @has_site(rect) }
+    :too_light => @weight * 9810 < @rating.low * (@thickness * @thickness)
+    :too_heavy(area) => @weight * 9810 > @rating.high * area
+      and (every rect: Rect { not @has_site(rect) or rect.width * rect.height <= area })
+      and any patches: List<Rect> {
+        @is_filled_by(patches) and patches.sum(it => it.width * it.height) == area
+      }
+  }
+}
+
 fn Need.accepts(self, pads: [Rect]) -> Bool {
   claim if result { @is_met_by(pads) }
 
@@ -62,10 +91,11 @@ fn Need.accepts(self, pads: [Rect]) -> Bool {
 
 pub fn Need.plan(self) -> Padding {
   claim if result is :padded(pads) { @is_met_by(pads) }
+  claim if result is :flagged(flag) { @deserves(flag) }
 
   proposed = layouts.propose(@face, @zones, @thickness, @rating.best_area(@weight))
   sound = proposed.filter(pads => @accepts(pads))
-  :padded(sound.min_by(pads => @drawbacks(pads)) else return :flagged(@flag()))
+  :padded(sound.min_by(pads => @drawbacks(pads)) else return @last_resort())
 }
 
 // What's wrong with a sound layout, with the worst first.
@@ -75,9 +105,61 @@ fn Need.drawbacks(self, pads: [Rect]) -> (Bool, Bool, Bool) {
   (not layouts.is_steady(@face, pads), pads.size == 1, is_far_from_best)
 }
 
-fn Need.flag(self) -> Flag {
-  clear_area = total_area(room.patches(@face, @zones, @thickness))
-  if clear_area == 0 { return :no_patch }
-  if @thickness * @thickness > @rating.most_area(@weight) { return :too_light }
-  :too_heavy(clear_area)
+// The proposals aren't trusted to find a layout, so their failing is no reason for a flag. Where
+// there's no true reason, this pads the face plainly.
+fn Need.last_resort(self) -> Padding {
+  claim if result is :padded(pads) { @is_met_by(pads) }
+  claim if result is :flagged(flag) { @deserves(flag) }
+
+  patches = room.patches(@face, @zones, @thickness)
+  (least, most) = (@rating.least_area(@weight), @rating.most_area(@weight))
+  prove @is_filled_by(patches)
+  proof first_is_within_total(patches, self)
+  if patches.is_empty() { return :flagged(:no_patch) }
+  if @thickness * @thickness > most { return :flagged(:too_light) }
+  if total_area(patches) < least { return :flagged(:too_heavy(total_area(patches))) }
+
+  proof range_is_wide(@rating, @weight, least, most)
+  pads = just_enough(patches, @thickness, least)
+  prove room.are_sites(pads, @face, @zones, @thickness)
+  proof sites_meet_need(self, pads)
+  :padded(pads)
+}
+
+// Whole patches, and then a corner of the next, that come to `area` or not much more.
+fn just_enough(patches: [Rect], least_side: Int, area: Int) -> List<Rect> {
+  proved require least_side > 0 and 0 < area <= patches.sum(it => it.width * it.height)
+  proved require every patch in patches { room.is_broad(patch, least_side) }
+  spec total = result.sum(pad => pad.width * pad.height)
+  claim area <= total <= max(least_side * least_side, 2 * area - 2)
+  claim result.size <= patches.size
+  claim every at, pad in result {
+    room.is_broad(pad, least_side) and pad.is_inside(patches[at])
+  }
+
+  var pads = List<Rect>(), laid = 0
+  for at, patch in patches {
+    invariant pads == patches[..at] and laid == pads.sum(pad => pad.width * pad.height)
+    invariant laid < area and (laid == 0 or laid >= least_side * least_side)
+
+    if patch.area() >= area - laid {
+      pads.push(trimmed(patch, least_side, area - laid))
+      break
+    }
+
+    pads.push(patch)
+    laid += patch.area()
+  }
+
+  pads
+}
+
+fn trimmed(patch: Rect, least_side: Int, area: Int) -> Rect {
+  proved require least_side > 0 and room.is_broad(patch, least_side)
+  proved require 0 < area <= patch.width * patch.height
+  claim room.is_broad(result, least_side) and result.is_inside(patch)
+  claim area <= result.width * result.height <= max(least_side * least_side, 2 * area - 2)
+
+  width = area.ceil_div(least_side).clamp(least_side, patch.width)
+  Rect { ..patch, width, height: max(area.ceil_div(width), least_side) }
 }

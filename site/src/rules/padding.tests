@@ -65,7 +65,12 @@ test "a face is flagged only for a reason that's true" (
   weight = Grams(10 + heft.pow(3))
   rating = foam.rating(kind, thickness)
   match Need { face, zones, weight, rating, thickness: thickness.mm }.plan() {
-    :padded(pads) => expect pads.all(pad => zones.all(zone => pad.overlap(zone) is none))
+    :padded(pads) => {
+      expect pads.all(pad => zones.all(zone => pad.overlap(zone) is none))
+
+      // The last resort would hide a search that had stopped finding layouts.
+      expect layouts.propose(face, zones, thickness.mm, rating.best_area(weight)).has(pads)
+    }
     :flagged(:no_patch) => expect room.largest_patch(face, zones, thickness.mm) is none
     :flagged(:too_light) => expect foam.load(weight, thickness.mm.pow(2)) < F64(rating.low)
     :flagged(:too_heavy(area)) => {
@@ -73,4 +78,16 @@ test "a face is flagged only for a reason that's true" (
       if zones.is_empty() { expect area == face.area() }
     }
   }
+}
+
+test "if every proposal failed, a face with room would still be padded" {
+  // 10 kg needs 9,810 square millimetres.
+  expect need(10_000).last_resort() == :padded([Rect { x: 0, y: 0, width: 197, height: 50 }])
+
+  // 30 kg needs 29,430, and the strip below the band has 24,000.
+  band = Rect { x: 0, y: 60, width: 400, height: 490 }
+  expect need(30_000, zones: [band]).last_resort() == :padded([
+    Rect { x: 0, y: 0, width: 400, height: 60 },
+    Rect { x: 0, y: 550, width: 109, height: 50 },
+  ])
 }

@@ -8,7 +8,7 @@ pub spec fn is_site(rect: Rect, region: Rect, obstacles: [Rect], least_side: Int
     and every obstacle in obstacles { rect.misses(obstacle) }
 }
 
-spec fn is_broad(rect: Rect, least_side: Int) -> Bool {
+pub spec fn is_broad(rect: Rect, least_side: Int) -> Bool {
   rect.width >= least_side and rect.height >= least_side
 }
 
