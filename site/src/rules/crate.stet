@@ -70,6 +70,17 @@ spec fn Cushion.is_placed(self, object: Block, among: [Part]) -> Bool {
   }
 }
 
+// A face that could have been padded is flagged only if it has an untouchable area and is short of
+// room, and no single pad would do.
+spec fn Cushion.is_judged_fairly(self, object: Object) -> Bool {
+  :flagged(flag) = @padding else return true
+  every pads: List<Rect> {
+    if @need.is_met_by(pads) {
+      flag is :too_heavy(_) and pads.size > 1 and any zone in object.zones { zone.face == @face }
+    }
+  }
+}
+
 pub fn cushion(object: Object, packing: Packing, face: Face) -> Cushion {
   claim result.face == face and result.protects(object, packing)
   claim result.is_for(object, packing)
@@ -120,6 +131,7 @@ pub fn build(plan: Design) -> Crate {
 
   claim result.object == plan.object and result.stack.object == plan.object.block()
   claim every it in result.cushions { it.is_for(plan.object, plan.packing) }
+  claim every it in result.cushions { it.is_judged_fairly(plan.object) }
 
   // The pads that are drawn, weighed and cut are those same pads, and no others.
   claim every it in result.cushions { it.is_placed(result.stack.object, result.parts) }
@@ -155,6 +167,10 @@ pub fn build(plan: Design) -> Crate {
 
   stack = layers.stack(plan.object, plan.packing)
   cushions = Face.all.map(face => cushion(plan.object, plan.packing, face))
+  prove every it in cushions { it.is_judged_fairly(plan.object) } by {
+    deserved_flag_is_fair(it, plan.object, plan.packing)
+  }
+
   Crate {
     object: plan.object,
     stack,

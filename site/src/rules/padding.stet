@@ -98,6 +98,24 @@ pub fn Need.plan(self) -> Padding {
   :padded(sound.min_by(pads => @drawbacks(pads)) else return @last_resort())
 }
 
+// A flag costs the registrar a layout that would have done only if the face is crowded: it has an
+// untouchable area, it's short of room, and that layout has several pads.
+pub proof fn flag_is_needed(need: Need, flag: Flag, pads: [Rect]) {
+  require need.face.x == 0 and need.face.y == 0 and room.is_broad(need.face, 1)
+  require every zone in need.zones { room.is_broad(zone, 1) }
+  require need.deserves(flag) and need.is_met_by(pads)
+  claim flag is :too_heavy(_) and need.zones.size > 0 and pads.size > 1
+
+  prove every at, pad in pads { need.has_site(pad) } by { pad_has_site(need, pads, at) }
+  prove pads.size > 0 and need.has_site(pads[0])
+  prove every pad in pads { pad.width * pad.height >= need.thickness * need.thickness }
+  prove pads.sum(pad => pad.width * pad.height) >= need.thickness * need.thickness
+  prove pads.size > 1 or pads.sum(pad => pad.width * pad.height) == pads[0].width * pads[0].height
+  prove need.zones.size > 0 or need.has_site(need.face)
+
+  pads_fit_in_face(pads, need.face)
+}
+
 // What's wrong with a sound layout, with the worst first.
 fn Need.drawbacks(self, pads: [Rect]) -> (Bool, Bool, Bool) {
   best = @rating.best_area(@weight)

@@ -48,3 +48,18 @@ proof fn joining_keeps_placed(of: Cushion, object: Block, a: [Part], b: [Part]) 
     of.is_placed(object, a + b)
   }
 }
+
+proof fn deserved_flag_is_fair(of: Cushion, object: Object, packing: Packing) {
+  require of.is_for(object, packing)
+  claim of.is_judged_fairly(object)
+
+  :flagged(flag) = of.padding else return
+  prove of.need.zones.size == 0 or any zone in object.zones { zone.face == of.face }
+  prove every pads: List<Rect> {
+    if of.need.is_met_by(pads) {
+      flag is :too_heavy(_) and pads.size > 1 and of.need.zones.size > 0
+    }
+  } by {
+    padding.flag_is_needed(of.need, flag, pads)
+  }
+}
