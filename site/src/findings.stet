@@ -1,7 +1,7 @@
 // What the registrar should know about a crate before it's built.
 import ./rules/block { Face }
 import ./rules/crate { Crate, Cushion }
-import ./rules/design { Object, Zone }
+import ./rules/design { Design, Object, Zone }
 import ./rules/doors { Passage }
 import ./words
 
@@ -62,6 +62,19 @@ pub fn about(of: Crate) -> List<Finding> {
 
   found = on_pads + on_doors + on_zones
   found.sorted_by(finding => Int(finding.severity))
+}
+
+// What the registrar takes from the all-clear, in terms of what she entered. The object rests on
+// foam on all six faces, and the crate stands on its trolley through every door on the route.
+pub proof fn all_clear_is_true(plan: Design) {
+  claim if crate.build(plan) returns built and about(built) returns found and found.is_empty() {
+    outside = built.stack.outside
+    (every face: Face { built.cushions[Int(face)].padding is :padded(_) })
+      and every door in plan.route.doors {
+        min(outside.length(:width), outside.length(:depth)) + 50 <= door.width
+          and plan.route.trolley + outside.length(:height) + 50 <= door.height
+      }
+  }
 }
 
 pub fn about_pads(cushion: Cushion) -> Finding? {

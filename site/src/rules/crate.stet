@@ -111,6 +111,10 @@ pub type Crate {
   pub readonly parts: List<Part>,
   pub readonly passages: List<Passage>,
 }
+  // All six faces are there, so none can be left out of the findings.
+  claim @cushions.size == Face.all.size and every at, it in @cushions { Int(it.face) == at }
+  // The object is weighed as it was entered, and isn't one of the parts.
+  claim every part in @parts { part.layer != :object }
 
 // This block lies against no square millimetre of the object that's marked by this zone.
 spec fn spares(piece: Block, object: Block, zone: Zone) -> Bool {
@@ -124,7 +128,6 @@ spec fn spares(piece: Block, object: Block, zone: Zone) -> Bool {
 }
 
 pub fn build(plan: Design) -> Crate {
-  claim result.cushions.size == Face.all.size
   claim every at, it in result.cushions {
     it.face == Face.all[at] and it.protects(plan.object, plan.packing)
   }
@@ -188,7 +191,10 @@ fn all_parts(object: Object, stack: Stack, packing: Packing, cushions: [Cushion]
   }
 
   claim every it in cushions { it.is_placed(stack.object, result) }
-  claim every part in result { is_harmless(part.block, object, stack) }
+  claim every part in result {
+    part.layer != :object and is_harmless(part.block, object, stack)
+  }
+
   claim parts.has_every_panel(result, stack)
 
   var pads = List<Part>()
@@ -233,14 +239,50 @@ fn pad_parts(stack: Stack, of: Cushion) -> List<Part> {
   slabs.map(slab => Part { layer: :pads, face: of.face, stock: :soft(of.foam), block: slab })
 }
 
-pub fn Crate.cushion_on(self, face: Face) -> Cushion { @cushions[Int(face)] }
+pub fn Crate.cushion_on(self, face: Face) -> Cushion {
+  claim result.face == face and @cushions.has(result)
+
+  @cushions[Int(face)]
+}
+
+// A cubic millimetre weighs a microgram for each kilogram that a cubic metre does.
+spec fn exact_micrograms(part: Part) -> Int {
+  Block { x, y, z } = part.block
+  density = match part.stock {
+    :soft(kind) => kind.density
+    :rigid(material) => material.density
+  }
+
+  (x.to - x.from) * (y.to - y.from) * (z.to - z.from) * density
+}
+
+fn micrograms(part: Part) -> Int {
+  claim result == exact_micrograms(part)
+
+  part.block.volume() * part.stock.density()
+}
+
+spec fn in_micrograms(kilograms: Hundredths) -> Int { kilograms.units * 10 * 1000 * 1000 }
 
 // A layer's weight in kilograms. It's rounded up, so that the gross weight is never understated.
 pub fn Crate.weight_of(self, layer: Layer) -> Hundredths {
+  spec exact = @parts.filter(part => part.layer == layer).sum(exact_micrograms)
+  claim if layer == :object {
+    result == @object.weight
+  } else {
+    0 <= in_micrograms(result) - exact < 10_000_000
+  }
+
   if layer == :object { return @object.weight }
   pieces = @parts.filter(part => part.layer == layer)
-  micrograms = pieces.sum(part => part.block.volume() * part.stock.density())
-  Hundredths.units(micrograms.ceil_div(10_000_000))
+  Hundredths.units(pieces.sum(micrograms).ceil_div(10_000_000))
 }
 
-pub fn Crate.gross_weight(self) -> Hundredths { Layer.all.sum(layer => @weight_of(layer)) }
+pub fn Crate.gross_weight(self) -> Hundredths {
+  // It's the object and every part, never understated, and over by less than 60 g.
+  spec exact = in_micrograms(@object.weight) + @parts.sum(exact_micrograms)
+  claim 0 <= in_micrograms(result) - exact < 60_000_000
+
+  proof layers_hold_every_part(@parts)
+  Layer.all.sum(layer => @weight_of(layer))
+}

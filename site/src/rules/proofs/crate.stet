@@ -63,3 +63,18 @@ proof fn deserved_flag_is_fair(of: Cushion, object: Object, packing: Packing) {
     padding.flag_is_needed(of.need, flag, pads)
   }
 }
+
+spec fn layer_micrograms(of: [Part], layer: Layer) -> Int {
+  of.filter(part => part.layer == layer).sum(exact_micrograms)
+}
+
+proof fn layers_hold_every_part(of: [Part]) {
+  require every part in of { part.layer != :object }
+  claim of.sum(exact_micrograms)
+    == layer_micrograms(of, :pads)
+      + layer_micrograms(of, :inner_box)
+      + layer_micrograms(of, :insulation)
+      + layer_micrograms(of, :shell)
+      + layer_micrograms(of, :battens)
+      + layer_micrograms(of, :skids)
+}
