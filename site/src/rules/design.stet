@@ -90,6 +90,11 @@ pub fn Object.has_room_for_zone(self) -> Bool { @zones.size < max_zones }
 
 // Does nothing if the object has all the areas that it can.
 pub fn Object.add_zone(edit self, face: Face, area: Rect) {
+  spec before = old @zones
+  claim identical(self, Object { ..old self, zones: @zones })
+  claim @zones.size == min(before.size + 1, max_zones) and @zones[..before.size] == before
+  claim every zone in @zones[before.size..] { zone.face == face and zone.rect() == area }
+
   if not @has_room_for_zone() { return }
   Rect { x, y, width, height } = area
   id = unused_id(@zones.map(zone => zone.id))
