@@ -99,6 +99,15 @@ pub fn cushion(object: Object, packing: Packing, face: Face) -> Cushion {
 
 // The softest foam with which this face isn't flagged.
 pub fn foam_that_works(object: Object, packing: Packing, face: Face) -> Foam? {
+  claim every kind: Foam {
+    if cushion(object, Packing { foam: kind, thickness: packing.thickness }, face) returns tried {
+      match result {
+        none => tried.is_flagged()
+        some(found) => Int(kind) > Int(found) or tried.is_flagged() == (kind != found)
+      }
+    }
+  }
+
   Foam.all.first_where(kind => {
     not cushion(object, Packing { foam: kind, thickness: packing.thickness }, face).is_flagged()
   })

@@ -144,6 +144,14 @@ pub fn tightest(passages: [Passage]) -> Passage? {
     }
   }
 
+  claim if result is some(found) {
+    any at, it in passages {
+      it == found and every earlier in passages[..at] {
+        earlier.ease() != found.ease() or earlier.spare() != found.spare()
+      }
+    }
+  }
+
   // Someone who checks only this door isn't surprised by another.
   claim if result is some(found) and found.fits() {
     every other in passages {
