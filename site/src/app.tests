@@ -68,6 +68,18 @@ test "the faces that are too small for a heavy object are flagged" {
   ]
 }
 
+test "a face that's only just short of room says by how much" {
+  tab = open_tab("/")
+  enter(tab, "Weight, kg", "103.56")
+  expect headlines(tab).is_empty()
+
+  // 103,570 g × 9,810 ÷ 10,000 Pa is 101,602.2.
+  enter(tab, "Weight, kg", "103.57")
+  expect tab.texts(css(".findings p")) == [
+    "Top can't be padded. Polyethylene 35 needs 101,603 mm² to carry this weight, and room was found for only 101,600 mm².",
+  ]
+}
+
 test "every problem is listed, with the dangers first and no all-clear" {
   tab = open_tab("/")
   enter(tab, "Weight, kg", "110")

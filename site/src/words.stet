@@ -18,6 +18,12 @@ pub fn kg(weight: Hundredths) -> Text {
 
 pub fn square_cm(square_mm: Int) -> Text { "{((square_mm + 50) / 100).with_commas()} cm²" }
 
+// Two areas, in square millimetres if they'd otherwise read the same.
+fn told_apart(a: Int, b: Int) -> (Text, Text) {
+  if square_cm(a) != square_cm(b) { return (square_cm(a), square_cm(b)) }
+  ("{a.with_commas()} mm²", "{b.with_commas()} mm²")
+}
+
 pub fn kpa(pascals: F64) -> Text { "{(pascals / 1000.0).to_fixed(2)} kPa" }
 
 // A whole number of pascals, in kilopascals with no trailing zeros.
@@ -61,8 +67,8 @@ pub fn why_flagged(cushion: Cushion, flag: Flag) -> Text {
     :too_light =>
       "The object is too light to compress even the smallest pad of {cushion.foam.label}.{hint}"
     :too_heavy(room) => {
-      wanted = square_cm(need.rating.least_area(need.weight))
-      "{cushion.foam.label} needs {wanted} to carry this weight, and room was found for only {square_cm(room)}."
+      (wanted, found) = told_apart(need.rating.least_area(need.weight), room)
+      "{cushion.foam.label} needs {wanted} to carry this weight, and room was found for only {found}."
     }
   }
 }
