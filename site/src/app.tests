@@ -38,6 +38,19 @@ test "the figures follow the object" {
   expect headlines(tab) == ["Loose veneer runs off the right face."]
 }
 
+test "the smallest and the largest objects both get a crate" {
+  (length, weight, outside) =
+    each(("10", "0.01", "244 × 244 × 319 mm"), ("5000", "1000", "5,234 × 5,234 × 5,309 mm"))
+  tab = open_tab("/")
+  for label in ["Width, mm", "Depth, mm", "Height, mm"] { enter(tab, label, length) }
+  enter(tab, "Weight, kg", weight)
+  for step in Step.all { helpers.go_to(tab, step.label) }
+  expect outside_size(tab) == outside
+
+  // The smallest can't be padded on any face, and the largest passes none of the four doors.
+  expect tab.count(css(".findings .is-danger")) == if length == "10" { 6 } else { 4 }
+}
+
 test "a size or a weight that can't be is refused" {
   (label, text) = each(
     ("Width, mm", "0"),

@@ -1,5 +1,6 @@
 import ./block { Block }
 import ./design { Kilograms, Length, Route, Zone }
+import ./materials { InnerBox }
 
 fn crate_for(
   size: (Length, Length, Length),
@@ -35,6 +36,37 @@ test "an untouchable area affects only its own face" {
   crate = crate_for((400, 300, 600), 10, Packing {}, zones: [zone])
   expect crate.cushions.filter(it => it.is_flagged()).map(it => it.face) == [zone.face]
   expect not crate.parts.any(part => part.layer == :pads and part.face == zone.face)
+}
+
+test "a face's own foam is what's cut for it" {
+  crate = crate_for((400, 300, 600), 10, Packing {
+    face_foams: Map.of([Face.top], it => (it, Foam.polyethylene)),
+  })
+
+  firm = crate.parts.filter(part => part.stock == :soft(:polyethylene))
+  expect firm.map(part => part.face) == [:top, :top, :top, :top]
+}
+
+test "the inner box is made of what was chosen" {
+  (inner_box, expected) = each(
+    (InnerBox.corrugated, "Corrugated board"),
+    (InnerBox.foam_board, "Foam board"),
+    (InnerBox.plywood, "Plywood"),
+  )
+  walls =
+    crate_for((400, 300, 600), 10, Packing { inner_box }).parts.filter(it => it.layer == :inner_box)
+  expect walls.size == 6 and walls.all(it => it.stock.label() == expected)
+}
+
+test "a wide crate gets more skids and uprights, evenly spaced" {
+  // The shell is 2,694 mm wide, and starts 97 to the left of the object.
+  crate = crate_for((2500, 300, 600), 10, Packing {})
+  expect crate.parts.filter(it => it.layer == :skids).map(it => it.block.x.from)
+    == [-97, 771, 1639, 2507]
+
+  // The front's frame is 2,734 mm, or three whole spacings. So it has two rails and five uprights.
+  frame = crate.parts.filter(it => it.layer == :battens and it.face == :front)
+  expect frame.map(it => it.block.x.from) == [-117, -117, -117, 549, 1215, 1881, 2547]
 }
 
 test "the parts never collide, and reach exactly to the outside size" (

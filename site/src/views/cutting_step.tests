@@ -53,6 +53,16 @@ test "a list with a flagged face says so, and so does its file" {
   expect downloaded_lines(tab).any(line => line.contains("Top can't be padded."))
 }
 
+test "the file warns of a blocked door, whose name isn't run as a formula" {
+  tab = open_tab("/")
+  go_to(tab, "Route")
+  enter(tab, "Width of Lorry", "500")
+  enter(tab, "Name of Lorry", "=A1")
+  go_to(tab, "Cutting list")
+  expect downloaded_lines(tab).last()
+    == "Warning,,,,,,,'=A1: 14 mm too narrow. It won't pass upright, and mustn't be tipped."
+}
+
 test "a panel that's longer than a sheet is pointed out" {
   tab = open_tab("/")
 

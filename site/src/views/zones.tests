@@ -81,6 +81,17 @@ test "a face that's all untouchable is flagged and bare, until the area is remov
   expect headlines(tab).is_empty() and tab.count(css("{editor} .pad")) == 4
 }
 
+test "pads that are pushed to one side get a warning" {
+  tab = open_tab("/")
+  tab.click("Back")
+  tab.click("Add an area")
+  for (label, text) in [("Across", "0"), ("Up", "0"), ("Wide", "220"), ("High", "640")] {
+    enter(tab, label, text)
+  }
+
+  expect tab.texts(css(".findings .is-warning strong")) == ["Back pads are lopsided."]
+}
+
 test "a face that's peppered with as many areas as are allowed is still padded" {
   var plan = examples.clock
   plan.route.doors.clear()
