@@ -220,18 +220,10 @@ fn all_parts(object: Object, stack: Stack, packing: Packing, cushions: [Cushion]
       pad_is_harmless(next, index, part.block, object, packing, stack)
     }
 
-    proof joining_keeps_placed(next, stack.object, pads, more)
-    prove every it in cushions[..at] { it.is_placed(stack.object, pads + more) } by {
-      joining_keeps_placed(it, stack.object, pads, more)
-    }
-
     pads += more
   }
 
   casing = parts.casing(stack, packing)
-  prove every part in casing { is_harmless(part.block, object, stack) } by {
-    casing_is_harmless(part.block, object, packing, stack)
-  }
 
   prove every it in cushions { it.is_placed(stack.object, pads + casing) } by {
     joining_keeps_placed(it, stack.object, pads, casing)

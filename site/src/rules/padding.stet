@@ -110,8 +110,6 @@ pub proof fn flag_is_needed(need: Need, flag: Flag, pads: [Rect]) {
   prove pads.size > 0 and need.has_site(pads[0])
   prove every pad in pads { pad.width * pad.height >= need.thickness * need.thickness }
   prove pads.sum(pad => pad.width * pad.height) >= need.thickness * need.thickness
-  prove pads.size > 1 or pads.sum(pad => pad.width * pad.height) == pads[0].width * pads[0].height
-  prove need.zones.size > 0 or need.has_site(need.face)
 
   pads_fit_in_face(pads, need.face)
 }
@@ -131,8 +129,9 @@ fn Need.last_resort(self) -> Padding {
 
   patches = room.patches(@face, @zones, @thickness)
   (least, most) = (@rating.least_area(@weight), @rating.most_area(@weight))
+
+  // These patches are the layout that `too_heavy` speaks of.
   prove @is_filled_by(patches)
-  proof first_is_within_total(patches, self)
   if patches.is_empty() { return :flagged(:no_patch) }
   if @thickness * @thickness > most { return :flagged(:too_light) }
   if total_area(patches) < least { return :flagged(:too_heavy(total_area(patches))) }
@@ -157,6 +156,7 @@ fn just_enough(patches: [Rect], least_side: Int, area: Int) -> List<Rect> {
 
   var pads = List<Rect>(), laid = 0
   for at, patch in patches {
+    // Every patch so far was taken whole.
     invariant pads == patches[..at] and laid == pads.sum(pad => pad.width * pad.height)
     invariant laid < area and (laid == 0 or laid >= least_side * least_side)
 

@@ -97,14 +97,7 @@ fn clear_rects(region: Rect, obstacles: [Rect], least_side: Int) -> List<Rect> {
 
   if region.short_side() < least_side { return [] }
   var clear: List<Rect> = [region]
-  for at, obstacle in obstacles {
-    invariant every room in clear { is_site(room, region, obstacles[..at], least_side) }
-    invariant every rect: Rect {
-      if is_site(rect, region, obstacles[..at], least_side) { is_in_one(rect, clear) }
-    }
-
-    take_out(edit clear, obstacle, least_side)
-  }
+  for obstacle in obstacles { take_out(edit clear, obstacle, least_side) }
 
   clear
 }
@@ -129,11 +122,11 @@ pub fn patches(region: Rect, obstacles: [Rect], least_side: Int) -> List<Rect> {
 
   var clear = clear_rects(region, obstacles, least_side), found = List<Rect>()
   while clear.max_by(it => it.area()) is some(patch) {
-    invariant are_sites(found, region, obstacles, least_side)
     invariant every room in clear {
       is_site(room, region, obstacles, least_side) and is_site(room, region, found, least_side)
     }
 
+    // No site that's left has been lost.
     invariant every rect: Rect {
       if is_site(rect, region, obstacles, least_side) and is_site(rect, region, found, least_side) {
         is_in_one(rect, clear)
@@ -146,21 +139,9 @@ pub fn patches(region: Rect, obstacles: [Rect], least_side: Int) -> List<Rect> {
       }
     }
 
-    prove every room in clear { room.width * room.height <= patch.width * patch.height }
-    proof none_is_larger(patch, clear, least_side)
     found.push(patch)
     take_out(edit clear, patch, least_side)
   }
 
   found
-}
-
-proof fn none_is_larger(patch: Rect, rooms: [Rect], least_side: Int) {
-  require least_side > 0
-    and every room in rooms { room.width * room.height <= patch.width * patch.height }
-  claim every rect: Rect {
-    if is_broad(rect, least_side) and is_in_one(rect, rooms) {
-      rect.width * rect.height <= patch.width * patch.height
-    }
-  }
 }

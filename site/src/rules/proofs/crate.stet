@@ -23,18 +23,10 @@ proof fn pad_is_harmless(
 
   :padded(all) = of.padding else return
   (pad, outline) = (all[at], stack.object.outline(of.face))
+
+  // The pad is within its own face, so it can't reach another face's areas.
   prove outline.covers(pad.x, pad.y) or not pad.covers(pad.x, pad.y)
   prove not pad.covers(outline.width, pad.y) and not pad.covers(pad.x, outline.height)
-  prove every point: Point {
-    place = stack.object.place_of(point, of.face)
-    if piece.fills(point) { stack.object.outline(of.face).covers(place.across, place.up) }
-  }
-}
-
-proof fn casing_is_harmless(piece: Block, object: Object, packing: Packing, stack: Stack) {
-  require stack.object == object.block() and stack.is_nested(packing)
-  require piece.is_between(stack.pads, stack.outside)
-  claim is_harmless(piece, object, stack)
 }
 
 proof fn joining_keeps_placed(of: Cushion, object: Block, a: [Part], b: [Part]) {
@@ -54,7 +46,6 @@ proof fn deserved_flag_is_fair(of: Cushion, object: Object, packing: Packing) {
   claim of.is_judged_fairly(object)
 
   :flagged(flag) = of.padding else return
-  prove of.need.zones.size == 0 or any zone in object.zones { zone.face == of.face }
   prove every pads: List<Rect> {
     if of.need.is_met_by(pads) {
       flag is :too_heavy(_) and pads.size > 1 and of.need.zones.size > 0

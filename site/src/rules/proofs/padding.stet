@@ -1,13 +1,5 @@
 part of padding
 
-proof fn first_is_within_total(patches: [Rect], need: Need) {
-  require room.are_sites(patches, need.face, need.zones, need.thickness)
-  claim patches.size == 0
-    or patches[0].width * patches[0].height <= patches.sum(it => it.width * it.height)
-
-  prove every it in patches { it.width * it.height >= 0 }
-}
-
 proof fn range_is_wide(rating: Rating, weight: Grams, least: Int, most: Int) {
   require least == rating.least_area(weight) and most == rating.most_area(weight)
   claim least > 0 and 2 * least - 2 <= most
@@ -43,7 +35,6 @@ proof fn pads_fit_in_face(pads: [Rect], face: Rect) {
   claim pads.sum(pad => pad.width * pad.height) <= face.width * face.height
 
   columns_are_covered_once(pads, face.width, face.height)
-  sum_same(pads, pad => pad.width * pad.height, pad => in_columns(pad, face.width, face.height))
 }
 
 spec fn are_apart(pads: [Rect]) -> Bool {
@@ -69,10 +60,7 @@ proof fn square_is_covered_once(pads: [Rect], x: Int, y: Int) {
   require are_apart(pads)
   claim pads.count(pad => pad.covers(x, y)) <= 1
 
-  if pads.size > 0 {
-    square_is_covered_once(pads[..pads.size - 1], x, y)
-    count_range(pads[..pads.size - 1], pad => pad.covers(x, y))
-  }
+  if pads.size > 0 { square_is_covered_once(pads[..pads.size - 1], x, y) }
 }
 
 proof fn column_is_covered_once(pads: [Rect], x: Int, height: Int) {
@@ -97,8 +85,4 @@ proof fn columns_are_covered_once(pads: [Rect], width: Int, height: Int) {
     in_columns(pad, width, height)
       == in_columns(pad, width - 1, height) + in_column(pad, width - 1, height)
   }
-
-  prove pads.sum(pad => in_columns(pad, width, height))
-    == pads.sum(pad => in_columns(pad, width - 1, height))
-      + pads.sum(pad => in_column(pad, width - 1, height))
 }

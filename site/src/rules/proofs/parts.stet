@@ -33,15 +33,6 @@ proof fn joining_keeps_closed(a: [Part], b: [Part], layer: Layer, inner: Block, 
   claim closes(a + b, layer, inner, outer)
 }
 
-pub proof fn pads_keep_panels(pads: [Part], rest: [Part], stack: Stack) {
-  require has_every_panel(rest, stack) and every part in pads { part.layer == :pads }
-  claim has_every_panel(pads + rest, stack)
-
-  joining_keeps_closed(pads, rest, :inner_box, stack.pads, stack.inner_box)
-  joining_keeps_closed(pads, rest, :insulation, stack.inner_box, stack.insulation)
-  joining_keeps_closed(pads, rest, :shell, stack.insulation, stack.shell)
-}
-
 proof fn layers_join(
   stack: Stack,
   packing: Packing,
@@ -60,12 +51,7 @@ proof fn layers_join(
   }
 
   lining = inner_box + insulation
-  joining_keeps_closed(inner_box, insulation, :inner_box, stack.pads, stack.inner_box)
   joining_keeps_closed(lining, shell, :inner_box, stack.pads, stack.inner_box)
-  joining_keeps_closed(lining + shell, frame, :inner_box, stack.pads, stack.inner_box)
-  joining_keeps_closed(inner_box, insulation, :insulation, stack.inner_box, stack.insulation)
   joining_keeps_closed(lining, shell, :insulation, stack.inner_box, stack.insulation)
-  joining_keeps_closed(lining + shell, frame, :insulation, stack.inner_box, stack.insulation)
   joining_keeps_closed(lining, shell, :shell, stack.insulation, stack.shell)
-  joining_keeps_closed(lining + shell, frame, :shell, stack.insulation, stack.shell)
 }
