@@ -19,9 +19,16 @@ pub fn propose(face: Rect, zones: [Rect], least_side: Int, area: Int) -> List<Li
   }
 
   choices.push(quarters.flat_map(region => room.patches(region, zones, least_side)))
-  patches = room.patches(face, zones, least_side)
-  for count in 1..=patches.size { choices.push(patches[..count]) }
 
+  // Strips that cross can leave a thousand patches, which is too many to add one at a time.
+  patches = room.patches(face, zones, least_side)
+  var count = 1
+  while count < patches.size {
+    choices.push(patches[..count])
+    count += max(1, count / 4)
+  }
+
+  choices.push(patches)
   choices.map(sites => share_out(face, sites, least_side, area))
 }
 
