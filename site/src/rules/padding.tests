@@ -40,6 +40,12 @@ test "a narrow edge gets one pad at each end, and not two side by side" {
   expect edge.plan() == :padded([square(0, 485, 100), square(0, 15, 100)])
 }
 
+test "a face that's a millimetre short of two pads' width gets them down its middle" {
+  edge = Need { ..need(10_000), face: Rect { x: 0, y: 0, width: 99, height: 600 } }
+  :padded(pads) = edge.plan() else panic("it was flagged")
+  expect pads.map(pad => (pad.x, pad.right())) == [(0, 99), (0, 99)]
+}
+
 test "a border that's narrower than the foam is thick takes no pad" {
   middle = Rect { x: 49, y: 49, width: 302, height: 502 }
   expect need(10_000, zones: [middle]).plan() == :flagged(:no_patch)

@@ -92,6 +92,21 @@ test "pads that are pushed to one side get a warning" {
   expect tab.texts(css(".findings .is-warning strong")) == ["Back pads are lopsided."]
 }
 
+test "pads that reach only just past the middle don't get the all-clear" {
+  tab = open_tab("/")
+  tab.click("Back")
+  tab.click("Add an area")
+
+  // The middle is at 210. To balance, 40 kg would have to rest on the strip from 190 to 230, which
+  // is over 15 kPa on a foam that takes 10.
+  enter(tab, "Weight, kg", "40")
+  for (label, text) in [("Across", "0"), ("Up", "0"), ("Wide", "190"), ("High", "640")] {
+    enter(tab, label, text)
+  }
+
+  expect headlines(tab) == ["Back pads are lopsided."]
+}
+
 test "a face that's peppered with as many areas as are allowed is still padded" {
   var plan = examples.clock
   plan.route.doors.clear()
