@@ -96,7 +96,12 @@ pub fn about_pads(cushion: Cushion) -> Finding? {
   }
 
   if not cushion.is_lopsided() { return none }
-  detail = "They're all to one side of the middle, so the object could rock off them."
+  detail = if cushion.need.balance_on(cushion.pads()) == :one_sided {
+    "They're all to one side of the middle, so the object could rock off them."
+  } else {
+    "They share the weight unevenly, so the foam on one side could be crushed."
+  }
+
   Finding {
     severity: :warning,
     subject,

@@ -4,7 +4,6 @@ import ./design { Design, Hundredths, Object, Packing, Zone }
 import ./doors { Passage }
 import ./foam { Foam }
 import ./layers { Layer, Stack }
-import ./layouts
 import ./padding { Need, Padding }
 import ./parts { Part }
 import ./rect { Rect }
@@ -24,7 +23,7 @@ pub fn Cushion.area(self) -> Int { padding.total_area(@pads()) }
 pub fn Cushion.is_flagged(self) -> Bool { @padding is :flagged(_) }
 
 pub fn Cushion.is_lopsided(self) -> Bool {
-  not @is_flagged() and not layouts.is_steady(@need.face, @pads())
+  not @is_flagged() and @need.balance_on(@pads()) != :even
 }
 
 // The static load on the pads, in pascals.

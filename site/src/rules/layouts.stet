@@ -18,6 +18,7 @@ pub fn propose(face: Rect, zones: [Rect], least_side: Int, area: Int) -> List<Li
     choices.push(regions.filter_map(region => room.largest_patch(region, zones, least_side)))
   }
 
+  choices += paired_sites(face, zones, least_side)
   choices.push(quarters.flat_map(region => room.patches(region, zones, least_side)))
 
   // Strips that cross can leave a thousand patches, which is too many to add one at a time.
@@ -30,6 +31,26 @@ pub fn propose(face: Rect, zones: [Rect], least_side: Int, area: Int) -> List<Li
 
   choices.push(patches)
   choices.map(sites => share_out(face, sites, least_side, area))
+}
+
+// Sites in pairs on opposite sides of the middle, where pads balance each other.
+fn paired_sites(face: Rect, zones: [Rect], least_side: Int) -> List<List<Rect>> {
+  obstacles = with_opposites(face, zones)
+  lower_quarters = grid(face, 2, 2)[..2]
+  var choices: List<List<Rect>> = [
+    lower_quarters.filter_map(region => room.largest_patch(region, obstacles, least_side)),
+  ]
+  for half in [grid(face, 1, 2)[0], grid(face, 2, 1)[0]] {
+    patches = room.patches(half, obstacles, least_side)
+    for count in 1..min(3, patches.size) { choices.push(patches[..count]) }
+    choices.push(patches)
+  }
+
+  choices.map(sites => with_opposites(face, sites))
+}
+
+fn with_opposites(face: Rect, rects: [Rect]) -> List<Rect> {
+  rects + rects.map(it => Rect { ..it, x: face.width - it.right(), y: face.height - it.top() })
 }
 
 fn grid(face: Rect, columns: Int, rows: Int) -> List<Rect> {
@@ -87,20 +108,4 @@ fn position(from: Int, to: Int, length: Int, middle: Int) -> Int {
   if to <= middle { return first }
   if from >= middle { return last }
   (middle - length / 2).clamp(first, last)
-}
-
-// Whether the middle of the face is among the pads, so that the object won't rock off them. It is,
-// unless all their corners are to one side of some line through it.
-pub fn is_steady(face: Rect, pads: [Rect]) -> Bool {
-  corners = pads
-    .flat_map(pad => [
-      (pad.x, pad.y),
-      (pad.right(), pad.y),
-      (pad.x, pad.top()),
-      (pad.right(), pad.top()),
-    ])
-    .map(((x, y)) => (2 * x - face.width, 2 * y - face.height))
-    .filter(corner => corner != (0, 0))
-
-  not corners.is_empty() and corners.all(a => corners.any(b => a.0 * b.1 < a.1 * b.0))
 }

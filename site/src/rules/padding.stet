@@ -1,5 +1,6 @@
 // Decides the pads for one face. Whichever face a crate is dropped on takes the object's whole
 // weight, so each face's pads are sized for all of it.
+import ./balance { Balance }
 import ./foam { Grams, Rating }
 import ./layouts
 import ./rect { Rect }
@@ -114,11 +115,16 @@ pub proof fn flag_is_needed(need: Need, flag: Flag, pads: [Rect]) {
   pads_fit_in_face(pads, need.face)
 }
 
+// A sound layout has the right load on average, and may still put too much of it on one side.
+pub fn Need.balance_on(self, pads: [Rect]) -> Balance {
+  balance.of(@face, pads, F64(@rating.high) / foam.load(@weight, total_area(pads)))
+}
+
 // What's wrong with a sound layout, with the worst first.
-fn Need.drawbacks(self, pads: [Rect]) -> (Bool, Bool, Bool) {
+fn Need.drawbacks(self, pads: [Rect]) -> (Int, Bool, Bool) {
   best = @rating.best_area(@weight)
   is_far_from_best = (total_area(pads) - best).abs() > best / 4
-  (not layouts.is_steady(@face, pads), pads.size == 1, is_far_from_best)
+  (Int(@balance_on(pads)), pads.size == 1, is_far_from_best)
 }
 
 // The proposals aren't trusted to find a layout, so their failing is no reason for a flag. Where

@@ -51,14 +51,6 @@ test "a border that's narrower than the foam is thick takes no pad" {
   expect need(10_000, zones: [middle]).plan() == :flagged(:no_patch)
 }
 
-test "pads that are all on one side aren't steady" {
-  face = need(10_000).face
-  expect layouts.is_steady(face, [square(0, 0, 50), square(350, 550, 50)])
-  expect layouts.is_steady(face, [square(175, 275, 50)])
-  expect not layouts.is_steady(face, [square(0, 0, 200), square(0, 400, 200)])
-  expect not layouts.is_steady(face, [])
-}
-
 test "a face is flagged only for a reason that's true" (
   size: (Tens, Tens),
   marks: List<(Tens, Tens, Tens, Tens)>,

@@ -104,7 +104,9 @@ test "pads that reach only just past the middle don't get the all-clear" {
     enter(tab, label, text)
   }
 
-  expect headlines(tab) == ["Back pads are lopsided."]
+  expect tab.texts(css(".findings p")) == [
+    "Back pads are lopsided. They share the weight unevenly, so the foam on one side could be crushed.",
+  ]
 }
 
 test "a face that's peppered with as many areas as are allowed is still padded" {
