@@ -91,14 +91,13 @@ test "if every proposal failed, a face with room would still be padded" {
   ])
 }
 
-// This is the one case that flag_is_needed leaves out.
-test "a crowded face can be flagged though a cleverer layout would just do" {
-  // 230 kg needs 225,630 square millimetres. The largest patch leaves a sliver that's 30 mm wide.
+test "a face isn't flagged because its largest patch leaves a sliver" {
+  // 230 kg needs 225,630 square millimetres. The largest patch has 222,000, and leaves a strip
+  // that's 30 mm wide.
   crowded = need(230_000, zones: [Rect { x: 0, y: 0, width: 30, height: 400 }])
-  expect crowded.plan() == :flagged(:too_heavy(370 * 600))
-  expect crowded.accepts([
-    Rect { x: 30, y: 0, width: 370, height: 400 },
+  expect crowded.plan() == :padded([
     Rect { x: 0, y: 400, width: 400, height: 200 },
+    Rect { x: 30, y: 0, width: 370, height: 400 },
   ])
 }
 
