@@ -1,3 +1,4 @@
+import random
 import tasks
 import ./foam { Foam, Thickness }
 
@@ -99,6 +100,51 @@ test "a face isn't flagged because its largest patch leaves a sliver" {
     Rect { x: 0, y: 400, width: 400, height: 200 },
     Rect { x: 30, y: 0, width: 370, height: 400 },
   ])
+}
+
+// The pads are drawn first, and then a face and areas that only just leave room for them.
+test "a face isn't flagged if pads in rows or in columns would do" (
+  seed: u32,
+  kind: Foam,
+  thickness: Thickness,
+  in_columns: Bool,
+) {
+  var rng = random.new(seed), pads = List<Rect>(), zones = List<Rect>(), y = 0
+  side = thickness.mm
+  width = side + rng.below(4 * side)
+  for _ in 0..=rng.below(4) {
+    height = side + rng.below(2) * rng.below(side)
+    var x = 0
+    while x < width {
+      piece = Rect { x, y, width: min(1 + rng.below(3 * side), width - x), height }
+      if piece.width >= side {
+        pads.push(piece)
+      } else {
+        lift = rng.below(height)
+        zones.push(Rect { ..piece, y: y + lift, height: 1 + rng.below(height - lift) })
+      }
+
+      x = piece.right()
+    }
+
+    y += height
+  }
+
+  if pads.is_empty() { return }
+  var face = Rect { x: 0, y: 0, width, height: y }
+  if in_columns {
+    (face, zones, pads) = (on_its_side(face), zones.map(on_its_side), pads.map(on_its_side))
+  }
+
+  rating = foam.rating(kind, thickness)
+  weight = Grams(min(total_area(pads) * rating.high / 9810, 1_000_000))
+  crowded = Need { face, zones, weight, rating, thickness: side }
+  expect crowded.accepts(pads)
+  expect crowded.plan() is :padded(_)
+}
+
+fn on_its_side(it: Rect) -> Rect {
+  Rect { x: it.y, y: it.x, width: it.height, height: it.width }
 }
 
 // A face of 2 m each way, with evenly spaced leads that mustn't be touched.
