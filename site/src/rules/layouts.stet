@@ -30,6 +30,7 @@ pub fn propose(face: Rect, zones: [Rect], least_side: Int, area: Int) -> List<Li
   }
 
   choices.push(patches)
+  if patches.sum(it => it.area()) < area { choices.push(room.fullest(face, zones, least_side)) }
   choices.map(sites => share_out(face, sites, least_side, area))
 }
 
@@ -75,18 +76,10 @@ fn share_out(face: Rect, sites: [Rect], least_side: Int, area: Int) -> List<Rect
     (width, height) = pad_size(site, least_side, share)
     x = position(site.x, site.right(), width, face.width / 2)
     y = position(site.y, site.top(), height, face.height / 2)
-    add_joined(edit pads, Rect { x, y, width, height })
+    rect.add_joined(edit pads, Rect { x, y, width, height })
   }
 
   pads.sorted_by(pad => (-pad.top(), pad.x))
-}
-
-// Pads that meet along a whole edge are cut as one.
-fn add_joined(edit pads: List<Rect>, pad: Rect) {
-  at = pads.find_where(other => other.spanning(pad).area() == other.area() + pad.area())
-    else return pads.push(pad)
-  joined = pads.remove(at).spanning(pad)
-  add_joined(edit pads, joined)
 }
 
 // The squarest pad of about this area that fits the site.

@@ -57,11 +57,8 @@ pub spec fn Need.has_site(self, rect: Rect) -> Bool {
   room.is_site(rect, @face, @zones, @thickness)
 }
 
-// Pads on all of these would leave no room for another.
 spec fn Need.is_filled_by(self, patches: [Rect]) -> Bool {
-  room.are_sites(patches, @face, @zones, @thickness) and every rect: Rect {
-    not @has_site(rect) or any patch in patches { not rect.misses(patch) }
-  }
+  room.leave_no_site(patches, @face, @zones, @thickness)
 }
 
 // The reason that's given is true. For `too_heavy`, that much foam is overloaded, no one pad could
@@ -81,13 +78,8 @@ pub spec fn Need.deserves(self, flag: Flag) -> Bool {
 fn Need.accepts(self, pads: [Rect]) -> Bool {
   claim if result { @is_met_by(pads) }
 
-  for at, pad in pads {
-    if pad.short_side() < @thickness or not @face.contains(pad) { return false }
-    if not @zones.all(zone => pad.is_clear_of(zone)) { return false }
-    if not pads[..at].all(earlier => earlier.is_clear_of(pad)) { return false }
-  }
-
   @rating.least_area(@weight) <= total_area(pads) <= @rating.most_area(@weight)
+    and room.all_fit(pads, @face, @zones, @thickness)
 }
 
 pub fn Need.plan(self) -> Padding {
@@ -133,7 +125,7 @@ fn Need.last_resort(self) -> Padding {
   claim if result is :padded(pads) { @is_met_by(pads) }
   claim if result is :flagged(flag) { @deserves(flag) }
 
-  patches = room.patches(@face, @zones, @thickness)
+  patches = room.fullest(@face, @zones, @thickness)
   (least, most) = (@rating.least_area(@weight), @rating.most_area(@weight))
 
   // These patches are the layout that `too_heavy` speaks of.

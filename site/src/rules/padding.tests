@@ -147,6 +147,19 @@ fn on_its_side(it: Rect) -> Rect {
   Rect { x: it.y, y: it.x, width: it.height, height: it.width }
 }
 
+// This is the one kind of needless flag that's left.
+test "a face can be flagged though pads that interlock would just do" {
+  // 243 kg needs 238,383 square millimetres. Rows or columns waste 40 × 10 beside the area.
+  crowded = need(243_000, zones: [square(180, 280, 40)])
+  expect crowded.plan() == :flagged(:too_heavy(238_000))
+  expect crowded.accepts([
+    Rect { x: 0, y: 0, width: 220, height: 280 },
+    Rect { x: 220, y: 0, width: 180, height: 320 },
+    Rect { x: 180, y: 320, width: 220, height: 280 },
+    Rect { x: 0, y: 280, width: 180, height: 320 },
+  ])
+}
+
 // A face of 2 m each way, with evenly spaced leads that mustn't be touched.
 fn leaded_window(uprights: Int, rails: Int, weight: Grams) -> Need {
   face = square(0, 0, 2000)

@@ -72,6 +72,14 @@ pub fn Rect.spanning(self, other: Rect) -> Rect {
   Rect { x, y, width: max(@right(), other.right()) - x, height: max(@top(), other.top()) - y }
 }
 
+// Pads that meet along a whole edge are cut as one. None of them may overlap.
+pub fn add_joined(edit pads: List<Rect>, pad: Rect) {
+  at = pads.find_where(other => other.spanning(pad).area() == other.area() + pad.area())
+    else return pads.push(pad)
+  joined = pads.remove(at).spanning(pad)
+  add_joined(edit pads, joined)
+}
+
 test "rectangles that share only an edge don't overlap" {
   square = Rect { x: 0, y: 0, width: 10, height: 10 }
   beside = Rect { ..square, x: 10 }

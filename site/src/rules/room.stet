@@ -1,4 +1,5 @@
 // Finds the room that's left on a face between its untouchable areas.
+import ./bands
 import ./rect { Rect }
 
 // A site is somewhere that a pad could go.
@@ -144,4 +145,56 @@ pub fn patches(region: Rect, obstacles: [Rect], least_side: Int) -> List<Rect> {
   }
 
   found
+}
+
+// Pads on all of these would leave no room for another.
+pub spec fn leave_no_site(rects: [Rect], region: Rect, obstacles: [Rect], least_side: Int) -> Bool {
+  are_sites(rects, region, obstacles, least_side) and every rect: Rect {
+    not is_site(rect, region, obstacles, least_side) or any it in rects { not rect.misses(it) }
+  }
+}
+
+// The largest patches can leave slivers that no pad fits, so this tries rows and columns too.
+pub fn fullest(face: Rect, zones: [Rect], least_side: Int) -> List<Rect> {
+  require least_side > 0
+  claim leave_no_site(result, face, zones, least_side)
+  claim every rect: Rect {
+    if is_site(rect, face, zones, least_side) {
+      rect.width * rect.height <= result.sum(it => it.width * it.height)
+    }
+  }
+
+  by_size = patches(face, zones, least_side)
+  prove every it in by_size { it.width * it.height >= 0 }
+  prove by_size.size == 0
+    or by_size[0].width * by_size[0].height <= by_size.sum(it => it.width * it.height)
+
+  by_rows = topped_up(bands.in_rows(face, zones, least_side), face, zones, least_side)
+  by_columns = topped_up(bands.in_columns(face, zones, least_side), face, zones, least_side)
+  fuller(by_size, fuller(by_rows, by_columns))
+}
+
+fn fuller(take a: List<Rect>, take b: List<Rect>) -> List<Rect> {
+  if b.sum(it => it.width * it.height) > a.sum(it => it.width * it.height) { b } else { a }
+}
+
+// These sites, and the patches that are left between them.
+fn topped_up(sites: [Rect], face: Rect, zones: [Rect], least_side: Int) -> List<Rect> {
+  require least_side > 0
+  claim leave_no_site(result, face, zones, least_side)
+
+  if not all_fit(sites, face, zones, least_side) { panic("a band's pads don't fit the face") }
+  sites + patches(face, zones + sites, least_side)
+}
+
+pub fn all_fit(pads: [Rect], face: Rect, zones: [Rect], least_side: Int) -> Bool {
+  claim result == are_sites(pads, face, zones, least_side)
+
+  for at, pad in pads {
+    if pad.short_side() < least_side or not face.contains(pad) { return false }
+    if not zones.all(zone => pad.is_clear_of(zone)) { return false }
+    if not pads[..at].all(earlier => earlier.is_clear_of(pad)) { return false }
+  }
+
+  true
 }
