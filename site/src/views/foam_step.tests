@@ -55,3 +55,11 @@ test "an object that's too light for any foam is told so" {
   expect tab.is_visible("No foam in the tables works here at this thickness.")
   expect headlines(tab).size == 6
 }
+
+test "a lining that would buckle isn't just said to be in range" {
+  tab = open_tab("/")
+  enter(tab, "Depth, mm", "40")
+  tab.click("Show: Left can't be padded.")
+  expect tab.texts(css(".verdict .muted"))
+    == ["Lining the whole face would load it at 5.36 kPa, which is in range, but would buckle."]
+}
