@@ -74,18 +74,16 @@ pub fn why_flagged(cushion: Cushion, flag: Flag) -> Text {
 }
 
 pub fn if_lined(need: Need) -> Text {
-  area = need.face.area()
-  verdict = if area > need.rating.most_area(need.weight) {
-    "too much foam"
-  } else if area < need.rating.least_area(need.weight) {
-    "still too little foam"
-  } else if need.zones.all(zone => zone.is_clear_of(need.face)) {
-    "in range"
-  } else {
-    "in range, but would cover what's untouchable"
+  verdict = match need.lining() {
+    :sound => "in range"
+    :too_much => "too much foam"
+    :too_little => "still too little foam"
+    :on_untouchable => "in range, but would cover what's untouchable"
+    :too_narrow => "in range, but would buckle"
   }
 
-  "Lining the whole face would load it at {kpa(foam.load(need.weight, area))}, which is {verdict}."
+  load = foam.load(need.weight, need.face.area())
+  "Lining the whole face would load it at {kpa(load)}, which is {verdict}."
 }
 
 expect kg(1204.05) == "1,204.05 kg"

@@ -21,6 +21,9 @@ pub type Flag = no_patch | too_light | too_heavy(room: Int)
 
 pub type Padding = padded(List<Rect>) | flagged(Flag)
 
+// What would come of covering a whole face with foam.
+pub type Lining = sound | too_much | too_little | on_untouchable | too_narrow
+
 pub fn total_area(pads: [Rect]) -> Int { pads.sum(pad => pad.width * pad.height) }
 
 // No square millimetre is under both a pad and an untouchable area.
@@ -105,6 +108,15 @@ pub proof fn flag_is_needed(need: Need, flag: Flag, pads: [Rect]) {
   prove pads.sum(pad => pad.width * pad.height) >= need.thickness * need.thickness
 
   pads_fit_in_face(pads, need.face)
+}
+
+pub fn Need.lining(self) -> Lining {
+  claim if result == :sound { @is_met_by([@face]) }
+
+  if @face.area() > @rating.most_area(@weight) { return :too_much }
+  if @face.area() < @rating.least_area(@weight) { return :too_little }
+  if not @zones.all(zone => zone.is_clear_of(@face)) { return :on_untouchable }
+  :sound
 }
 
 // A sound layout has the right load on average, and may still put too much of it on one side.
