@@ -116,7 +116,7 @@ pub fn Need.lining(self) -> Lining {
   if @face.area() > @rating.most_area(@weight) { return :too_much }
   if @face.area() < @rating.least_area(@weight) { return :too_little }
   if not @zones.all(zone => zone.is_clear_of(@face)) { return :on_untouchable }
-  :sound
+  if @face.short_side() < @thickness { :too_narrow } else { :sound }
 }
 
 // A sound layout has the right load on average, and may still put too much of it on one side.
