@@ -51,6 +51,23 @@ test "a low door stops the crate, unless it may be tipped" {
   expect drawn_mm(tab, ".facet") == ["654", "514"]
 }
 
+test "a door that's both too narrow and too low is said to be both" {
+  tab = open_route()
+  enter(tab, "Width of Store room", "500")
+  enter(tab, "Height of Store room", "1000")
+  expect headlines(tab) == ["Store room: 14 mm too narrow and 99 mm too low."]
+}
+
+test "a door that's only just passed by tipping leaves no room for hands" {
+  tab = open_tab("/")
+  tab.click("Keep upright")
+  go_to(tab, "Route")
+  enter(tab, "Height of Store room", "665")
+  expect tab.texts(css(".findings p")) == [
+    "Store room: passes only if tipped. On its back, lid first, with 1 mm to spare in height. There's no room for hands.",
+  ]
+}
+
 test "the trolley can make another door the tightest" {
   tab = open_route()
   enter(tab, "Height of Lorry", "1450")
