@@ -116,13 +116,22 @@ fn about_door(passage: Passage, keeps_upright: Bool) -> Finding? {
     it.subject == :route and (it.severity == :danger) == not passage.fits()
   }
 
+  (clearance, pose) = (words.clearance(passage), passage.pose.label)
   (severity, problem, detail) = match passage.verdict() {
     :clear => return none
-    :tight => (Severity.warning, words.clearance(passage), "There's no room for hands.")
-    :tipped => (Severity.warning, "passes only if tipped", "{passage.pose.label}.")
+    :tight => (Severity.warning, clearance, "There's no room for hands.")
+    :tipped if passage.has_room_for_hands() =>
+      (Severity.warning, "passes only if tipped", "{pose}.")
+    :tipped => (
+      Severity.warning,
+      "passes only if tipped",
+      "{pose}, with {clearance}. There's no room for hands.",
+    )
     :blocked if keeps_upright =>
-      (Severity.danger, words.clearance(passage), "It won't pass upright, and mustn't be tipped.")
-    :blocked => (Severity.danger, words.clearance(passage), "It won't pass any way up.")
+      (Severity.danger, clearance, "It won't pass upright, and mustn't be tipped.")
+    :blocked if passage.pose.is_tipped() =>
+      (Severity.danger, clearance, "It won't pass any way up. {pose}, it comes nearest.")
+    :blocked => (Severity.danger, clearance, "It won't pass any way up.")
   }
 
   Finding { severity, subject: :route, headline: "{passage.door.title()}: {problem}.", detail }

@@ -43,19 +43,24 @@ pub fn faces(of: [Face]) -> Text {
   }
 }
 
+// The least room that's left, or else each way in which the crate is stopped.
 pub fn clearance(passage: Passage) -> Text {
-  (way, fault) = if passage.spare_width <= passage.spare_height {
-    ("width", "narrow")
-  } else {
-    ("height", "low")
+  if passage.fits() {
+    way = if passage.spare_width <= passage.spare_height { "width" } else { "height" }
+    return "{mm(passage.spare())} to spare in {way}"
   }
 
-  if passage.fits() { return "{mm(passage.spare())} to spare in {way}" }
-  if passage.spare() == 0 {
-    "nothing to spare in {way}"
-  } else {
-    "{mm(-passage.spare())} too {fault}"
-  }
+  [
+    shortfall(passage.spare_width, "width", "narrow"),
+    shortfall(passage.spare_height, "height", "low"),
+  ]
+    .filter_map(it => it)
+    .join(" and ")
+}
+
+fn shortfall(spare: Int, way: Str, fault: Str) -> Text? {
+  if spare > 0 { return none }
+  if spare == 0 { "nothing to spare in {way}" } else { "{mm(-spare)} too {fault}" }
 }
 
 pub fn why_flagged(cushion: Cushion, flag: Flag) -> Text {

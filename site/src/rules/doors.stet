@@ -34,12 +34,14 @@ pub fn Passage.fits(self) -> Bool {
   @spare() > 0
 }
 
+pub fn Passage.has_room_for_hands(self) -> Bool { @spare() >= comfortable_spare }
+
 pub type Verdict = clear | tight | tipped | blocked
 
 pub fn Passage.verdict(self) -> Verdict {
   if not @fits() { return :blocked }
   if @pose.is_tipped() { return :tipped }
-  if @spare() < comfortable_spare { :tight } else { :clear }
+  if @has_room_for_hands() { :clear } else { :tight }
 }
 
 spec fn goes_through(crate: Block, trolley: Int, door: Door, up: Axis, across: Axis) -> Bool {
