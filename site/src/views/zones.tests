@@ -42,6 +42,15 @@ test "a drag marks an area, and another moves it as far as the edge" {
   expect measurements(tab) == ["0", "0", "120", "100"]
 }
 
+test "a small area is moved by its number, which hides it" {
+  tab = open_back()
+  start_drag(tab, (100.0, 100.0), (116.0, 116.0))
+  tab.pointer_up()
+  start_drag(tab, (122.0, 108.0), (222.0, 308.0))
+  tab.pointer_up()
+  expect tab.count(css(".zone")) == 1 and measurements(tab) == ["200", "300", "16", "16"]
+}
+
 test "a click marks nothing, and nor does a drag that's called off" {
   tab = open_back()
   start_drag(tab, (100.0, 100.0), (102.0, 102.0))
