@@ -51,6 +51,32 @@ test "a small area is moved by its number, which hides it" {
   expect tab.count(css(".zone")) == 1 and measurements(tab) == ["200", "300", "16", "16"]
 }
 
+test "a drag from anywhere on a number moves that area, and changes nothing else" {
+  // The second area is either clear of the first, or lies over it.
+  (side, other_y) = (each(4, 100), each(0, 340))
+  var plan = examples.clock
+  plan.object.zones.clear()
+  plan.object.add_zone(:back, Rect {
+    x: 100 - side / 2,
+    y: 100 - side / 2,
+    width: side,
+    height: side,
+  })
+
+  plan.object.add_zone(:back, Rect { x: 0, y: other_y, width: 400, height: 300 })
+  var moved = copy plan
+  moved.object.zones[0].x += 60
+  moved.object.zones[0].y += 120
+
+  tab = open_back()
+  for (x, y) in [(100.0, 100.0), (82.0, 100.0), (112.0, 112.0), (100.0, 82.0)] {
+    tab.store(:local, "design", json.encode(plan))
+    start_drag(tab, (x, y), (x + 60.0, y + 120.0))
+    tab.pointer_up()
+    expect tab.stored(:local, "design") == json.encode(moved)
+  }
+}
+
 test "a click marks nothing, and nor does a drag that's called off" {
   tab = open_back()
   start_drag(tab, (100.0, 100.0), (102.0, 102.0))
