@@ -4,7 +4,17 @@ import ./block { Face }
 import ./design { Object, Zone }
 import ./rect { Rect }
 
-pub data Drag { face: Face, from: (Int, Int), to: (Int, Int) }
+// `on_number` is the id of the area whose number the drag starts on. Numbers are drawn over all the
+// areas, and can be larger than their own.
+pub data Drag { face: Face, from: (Int, Int), to: (Int, Int), on_number: u32? = none }
+
+fn Drag.starts_on(self, zone: Zone) -> Bool {
+  claim result == (zone.face == @face and (@on_number == zone.id or (@on_number is none and zone.marks(@from.0, @from.1))))
+
+  if zone.face != @face { return false }
+  if @on_number is some(id) { return zone.id == id }
+  zone.rect().contains(Rect { x: @from.0, y: @from.1, width: 1, height: 1 })
+}
 
 pub fn Drag.apply(self, edit object: Object) {
   spec before = old object.zones
@@ -14,7 +24,7 @@ pub fn Drag.apply(self, edit object: Object) {
   claim every at, was in before {
     now = object.zones[at]
     now == Zone { ..was, x: now.x, y: now.y }
-      and (now == was or (was.face == @face and was.marks(@from.0, @from.1)))
+      and (now == was or @starts_on(was))
   }
 
   // A new area is just the part of this face that was swept.
@@ -29,8 +39,7 @@ pub fn Drag.apply(self, edit object: Object) {
 
   outline = object.block().outline(@face)
   (dx, dy) = (@to.0 - @from.0, @to.1 - @from.1)
-  start = Rect { x: @from.0, y: @from.1, width: 1, height: 1 }
-  held = object.zones.find_last_where(zone => zone.face == @face and zone.rect().contains(start))
+  held = object.zones.find_last_where(zone => @starts_on(zone))
 
   if held is some(at) {
     edit zone = object.zones[at]

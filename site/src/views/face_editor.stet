@@ -11,6 +11,7 @@ import ./faces { FaceMap }
 
 const picture_size = 360.0
 const margin = 20.0
+const number_radius = 10.0
 
 // A press that strays less than this many pixels is a click, and marks nothing.
 const click_slack = 4.0
@@ -51,8 +52,14 @@ pub view FaceEditor(face: Face) {
     if pointer.id != start.pointer { return }
     if @drag is none and (pointer.x - start.x).hypot(pointer.y - start.y) < click_slack { return }
     zoom = picture_size / pointer.width
-    from = @fit.measure(start.x * zoom, start.y * zoom)
-    @drag = Drag { face, from, to: @fit.measure(pointer.x * zoom, pointer.y * zoom) }
+    (x, y) = (start.x * zoom, start.y * zoom)
+    numbered = workshop.plan.object.zones_on(face).last_where(zone => {
+      place = @fit.place(zone.rect())
+      (x - place.middle_x()).hypot(y - place.middle_y()) <= number_radius
+    })
+
+    to = @fit.measure(pointer.x * zoom, pointer.y * zoom)
+    @drag = Drag { face, from: @fit.measure(x, y), to, on_number: numbered?.id }
   }
 
   fn finish(pointer: PointerEvent) {
@@ -80,7 +87,7 @@ pub view FaceEditor(face: Face) {
     for at, zone in @object.zones_on(face) {
       place = @fit.place(zone.rect())
       <g class="zone-number" transform="translate({place.middle_x()} {place.middle_y()})">
-        <circle r="10"/><text y="4.5">"{at + 1}"</text>
+        <circle r={number_radius}/><text y="4.5">"{at + 1}"</text>
       </g>
     }
   </svg>
