@@ -9,7 +9,9 @@ import ./rect { Rect }
 pub data Drag { face: Face, from: (Int, Int), to: (Int, Int), on_number: u32? = none }
 
 fn Drag.starts_on(self, zone: Zone) -> Bool {
-  claim result == (zone.face == @face and (@on_number == zone.id or (@on_number is none and zone.marks(@from.0, @from.1))))
+  claim result
+    == (zone.face == @face
+      and (@on_number == zone.id or (@on_number is none and zone.marks(@from.0, @from.1))))
 
   if zone.face != @face { return false }
   if @on_number is some(id) { return zone.id == id }
@@ -23,8 +25,28 @@ pub fn Drag.apply(self, edit object: Object) {
   claim before.size <= object.zones.size <= before.size + 1
   claim every at, was in before {
     now = object.zones[at]
-    now == Zone { ..was, x: now.x, y: now.y }
-      and (now == was or @starts_on(was))
+    now == Zone { ..was, x: now.x, y: now.y } and (now == was or @starts_on(was))
+  }
+
+  claim identical(object, Object { ..old object, zones: object.zones })
+
+  // The uppermost area that it starts on follows it, if that stays on the face, and none is added.
+  claim every at, was in before {
+    if @starts_on(was) and every above in before[at + 1..] { not @starts_on(above) } {
+      whole = object.block().outline(@face)
+      (x, y) = (was.x + @to.0 - @from.0, was.y + @to.1 - @from.1)
+      object.zones.size == before.size
+        and (object.zones[at].x == x or x < 0 or x + was.width > whole.width)
+        and (object.zones[at].y == y or y < 0 or y + was.height > whole.height)
+    }
+  }
+
+  // Any other drag that sweeps some of the face marks an area, unless there are too many.
+  claim if before.size < design.max_zones and every was in before { not @starts_on(was) } {
+    whole = object.block().outline(@face)
+    object.zones.size > before.size
+      or max(0, min(@from.0, @to.0)) >= min(whole.width, max(@from.0, @to.0))
+      or max(0, min(@from.1, @to.1)) >= min(whole.height, max(@from.1, @to.1))
   }
 
   // A new area is just the part of this face that was swept.
