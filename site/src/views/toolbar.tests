@@ -28,6 +28,16 @@ test "each example shows a different problem, and Undo brings back the work befo
   expect outside_size(tab) == "734 × 514 × 949 mm"
 }
 
+test "a design isn't lost by looking at an example and then reloading" {
+  tab = open_tab("/")
+  enter(tab, "Name", "Vase")
+  enter(tab, "Width, mm", "500")
+  open_example(tab, "Limestone relief")
+  tab.reload()
+  open_example(tab, "Back to Vase, 500 × 280 × 640 mm")
+  expect outside_size(tab) == "734 × 514 × 949 mm"
+}
+
 test "a saved file opens as it was" {
   tab = open_tab("/")
   enter(tab, "Width, mm", "500")
