@@ -1,5 +1,7 @@
+import json
 import test_tabs { BrowserTab, css, open_tab, role }
 import ../helpers { enter, headlines, outside_size }
+import ../words
 
 with test_tabs
 
@@ -36,6 +38,41 @@ test "a design isn't lost by looking at an example and then reloading" {
   tab.reload()
   open_example(tab, "Back to Vase, 500 × 280 × 640 mm")
   expect outside_size(tab) == "734 × 514 × 949 mm"
+}
+
+type Move = rename | example | file | reload | other_tab
+type Moves = List<Move> where it.size <= 8
+
+test "whatever replaces a design, it can be had back as it was left" (moves: Moves) {
+  var tab = open_tab("/"), other = open_tab("/")
+  enter(tab, "Name", "First")
+  var is_own_work = true, replaced = List<Text?>()
+  for at, move in moves {
+    if is_own_work and move is :example | :file { replaced.push(tab.stored(:local, "design")) }
+    match move {
+      :rename => {
+        enter(tab, "Name", "Loan {at}")
+        is_own_work = true
+      }
+      :example => {
+        open_example(tab, "Limestone relief")
+        is_own_work = false
+      }
+      :file => {
+        open_text(tab, json.encode(examples.clock).replace("1780", "178{at}"))
+        is_own_work = true
+      }
+      :reload => tab.reload()
+      :other_tab => (tab, other) = (other, tab)
+    }
+  }
+
+  tab.reload()
+  for saved in replaced {
+    object = json.decode<Design>(saved else panic("it wasn't saved")).object
+    open_example(tab, "Back to {object.name}, {words.size(object.block())} mm")
+    expect tab.stored(:local, "design") == saved
+  }
 }
 
 test "a saved file opens as it was" {
