@@ -154,6 +154,7 @@ svg .paint-zone { fill: url(#hatching); stroke: var(--untouchable); stroke-width
 /* Wide windows, narrow ones and paper */
 
 .toolbar { --gap: 0.25rem }
+.toolbar [role="menuitem"] { height: auto; white-space: normal; overflow-wrap: anywhere }
 
 @media screen and (width >= 62rem) {
   .result { position: sticky; top: 1rem }

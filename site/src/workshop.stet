@@ -5,13 +5,19 @@ import ./examples
 import ./rules/crate
 import ./rules/design { Design }
 
+const max_set_aside = 10
+
 var history = undo.History<Design>.new(max_steps: 200)
 
 // Undo mustn't take back what was done in another tab.
 live store = storage.slot("design", examples.clock, on.outside_change: @history.clear())
 
+// Undo's history goes at a reload, so the designs that were replaced are kept here, latest first.
+live shelf = storage.slot("set-aside", List<Design>())
+
 pub live plan = @store.value
 pub live built = crate.build(@plan)
+pub live set_aside = @shelf.value
 pub live can_undo = @history.can_undo()
 pub live can_redo = @history.can_redo()
 pub live is_save_unreadable = @store.is_unreadable
@@ -23,6 +29,19 @@ pub fn change(make_change: fn(edit Design)) {
   if changed == @plan { return }
   @history.record(@plan)
   @store.set(changed)
+}
+
+pub fn replace_with(chosen: Design) {
+  replaced = copy @plan
+  if not examples.all.has(replaced) {
+    @shelf.change(kept => {
+      kept.retain(other => other != replaced)
+      kept.insert(0, copy replaced)
+      kept.truncate(max_set_aside)
+    })
+  }
+
+  change(it => it = chosen)
 }
 
 pub fn step_back() {

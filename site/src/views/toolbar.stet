@@ -7,11 +7,12 @@ import widgets/menus
 import widgets/toasts
 import ../examples
 import ../rules/design { Design }
+import ../words
 import ../workshop
 
 fn start_from(chosen: Design) {
   if chosen == workshop.plan { return }
-  workshop.change(it => it = chosen)
+  workshop.replace_with(chosen)
   toasts.show("Opened “{chosen.object.title()}”. Undo brings back the last design.")
 }
 
@@ -36,6 +37,11 @@ pub view Toolbar() {
       view label() { "Start from" <Icon name={icons.chevron_down}/> }
       for example in examples.all key example.object.name {
         <menus.MenuItem on.click={start_from(example)}>{example.object.title()}</menus.MenuItem>
+      }
+      for at, earlier in workshop.set_aside key at {
+        <menus.MenuItem on.click={start_from(earlier)}>
+          "Back to {earlier.object.title()}, {words.size(earlier.object.block())} mm"
+        </menus.MenuItem>
       }
     </menus.Menu>
     <uploads.FileButton

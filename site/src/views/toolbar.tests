@@ -44,6 +44,7 @@ type Move = rename | example | file | reload | other_tab
 type Moves = List<Move> where it.size <= 8
 
 test "whatever replaces a design, it can be had back as it was left" (moves: Moves) {
+  set_time_limit(120s)
   var tab = open_tab("/"), other = open_tab("/")
   enter(tab, "Name", "First")
   var is_own_work = true, replaced = List<Text?>()
@@ -59,7 +60,7 @@ test "whatever replaces a design, it can be had back as it was left" (moves: Mov
         is_own_work = false
       }
       :file => {
-        open_text(tab, json.encode(examples.clock).replace("1780", "178{at}"))
+        open_text(tab, json.encode(examples.clock).replace("1780", "179{at}"))
         is_own_work = true
       }
       :reload => tab.reload()
@@ -73,6 +74,20 @@ test "whatever replaces a design, it can be had back as it was left" (moves: Mov
     open_example(tab, "Back to {object.name}, {words.size(object.block())} mm")
     expect tab.stored(:local, "design") == saved
   }
+}
+
+test "the ten latest designs are kept, and an untouched example takes no place" {
+  set_time_limit(120s)
+  tab = open_tab("/")
+  for number in 1..=11 {
+    enter(tab, "Name", "Loan {number}")
+    open_example(tab, "Limestone relief")
+    open_example(tab, "Untitled object")
+  }
+
+  tab.click("Start from")
+  expect tab.texts(role(:menuitem))[examples.all.size..]
+    == List.filled_by(10, at => "Back to Loan {11 - at}, 400 × 400 × 400 mm")
 }
 
 test "a saved file opens as it was" {
