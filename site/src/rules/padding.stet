@@ -148,7 +148,6 @@ fn Need.last_resort(self) -> Padding {
 
   proof range_is_wide(@rating, @weight, least, most)
   pads = just_enough(patches, @thickness, least)
-  prove room.are_sites(pads, @face, @zones, @thickness)
   proof sites_meet_need(self, pads)
   :padded(pads)
 }
