@@ -94,3 +94,11 @@ test "doors can be moved, all removed, and added" {
   enter(tab, "Width of Crypt", "514")
   expect tightest_door(tab) == ["Crypt", "nothing to spare in width"]
 }
+
+test "a crate that's too long for the goods lift doesn't get the all-clear" {
+  tab = open_tab("/")
+  enter(tab, "Width, mm", "5000")
+
+  // The crate is 5,234 mm long. The lift is 2,400 deep, and the lorry 6,000.
+  expect headlines(tab) == ["Goods lift: 2,834 mm too shallow."]
+}
