@@ -1,7 +1,7 @@
 // What the registrar should know about a crate before it's built.
 import ./rules/block { Face }
 import ./rules/crate { Crate, Cushion }
-import ./rules/design { Design, Object, Zone }
+import ./rules/design { Design, Door, Object, Zone }
 import ./rules/doors { Passage }
 import ./words
 
@@ -64,14 +64,20 @@ pub fn about(of: Crate) -> List<Finding> {
   found.sorted_by(finding => Int(finding.severity))
 }
 
+// There's room for hands round a crate of this size, across the door and along the way through it.
+spec fn has_floor_for(door: Door, across: Int, along: Int) -> Bool {
+  across + 50 <= door.width and if door.depth is some(depth) { along + 50 <= depth }
+}
+
 // What the registrar takes from the all-clear, in terms of what she entered. The object rests on
 // foam on all six faces, and the crate stands on its trolley through every door on the route.
 pub proof fn all_clear_is_true(plan: Design) {
   claim if crate.build(plan) returns built and about(built) returns found and found.is_empty() {
     outside = built.stack.outside
+    (width, depth) = (outside.length(:width), outside.length(:depth))
     (every face: Face { built.cushions[Int(face)].padding is :padded(_) })
       and every door in plan.route.doors {
-        min(outside.length(:width), outside.length(:depth)) + 50 <= door.width
+        (has_floor_for(door, width, depth) or has_floor_for(door, depth, width))
           and plan.route.trolley + outside.length(:height) + 50 <= door.height
       }
   }

@@ -126,7 +126,14 @@ pub fn Packing.use_everywhere(edit self, kind: Foam) {
   @face_foams.clear()
 }
 
-pub data Door is Json { key id: u32, name: Text, width: Opening, height: Opening }
+// `depth` is the clear length behind the opening, as in a lift or a lorry. None means no limit.
+pub data Door is Json {
+  key id: u32,
+  name: Text,
+  width: Opening,
+  height: Opening,
+  depth: Opening? = none,
+}
 
 pub fn Door.title(self) -> Text {
   if @name.is_blank() { "Door {@id}" } else { @name }
