@@ -104,7 +104,7 @@ const by_air: List<Door> = [
 
 const by_road: List<Door> = [
   Door { id: 1, name: "Store room", width: 820, height: 2040 },
-  Door { id: 2, name: "Goods lift", width: 1400, height: 2400 },
-  Door { id: 3, name: "Lorry", width: 2300, height: 2450 },
+  Door { id: 2, name: "Goods lift", width: 1400, height: 2400, depth: 2400 },
+  Door { id: 3, name: "Lorry", width: 2300, height: 2450, depth: 6000 },
   Door { id: 4, name: "Gallery", width: 1100, height: 2600 },
 ]

@@ -46,16 +46,20 @@ pub fn faces(of: [Face]) -> Text {
 // The least room that's left, or else each way in which the crate is stopped.
 pub fn clearance(passage: Passage) -> Text {
   if passage.fits() {
-    way = if passage.spare_width <= passage.spare_height { "width" } else { "height" }
-    return "{mm(passage.spare())} to spare in {way}"
+    least = passage.spare()
+    way = if least == passage.spare_width { "width" } else if least == passage.spare_height { "height" } else { "depth" }
+    return "{mm(least)} to spare in {way}"
   }
 
-  [
+  faults = [
     shortfall(passage.spare_width, "width", "narrow"),
     shortfall(passage.spare_height, "height", "low"),
-  ]
-    .filter_map(it => it)
-    .join(" and ")
+    if passage.spare_depth is some(spare) { shortfall(spare, "depth", "shallow") } else { none },
+  ].filter_map(it => it)
+  match faults {
+    [first, second, third] => "{first}, {second} and {third}"
+    else => faults.join(" and ")
+  }
 }
 
 fn shortfall(spare: Int, way: Str, fault: Str) -> Text? {

@@ -1,35 +1,43 @@
-// Takes a crate through the doors on its route. It always goes through square to the opening.
+// Takes a crate through the doors on its route. It always goes through square to the opening, and
+// isn't turned once it's inside.
 import ./block { Axis, Block }
 import ./design { Door, Route }
 
 // With less than this many millimetres to spare, there's no room for hands.
 const comfortable_spare = 50
 
-// Which of the crate's dimensions points up, and which spans the doorway.
-pub table Pose     | up: Axis | across: Axis | label: Str {
-  end_first        | :height  | :depth       | "Upright, end first"
-  front_first      | :height  | :width       | "Upright, front first"
-  on_end_edgeways  | :width   | :depth       | "On its end, lid first"
-  on_end_broadside | :width   | :height      | "On its end, front first"
-  flat_lid_first   | :depth   | :width       | "On its back, lid first"
-  flat_end_first   | :depth   | :height      | "On its back, end first"
+// Which of the crate's dimensions points up, which spans the doorway, and which is its direction of
+// travel.
+pub table Pose     | up: Axis | across: Axis | along: Axis | label: Str {
+  end_first        | :height  | :depth       | :width      | "Upright, end first"
+  front_first      | :height  | :width       | :depth      | "Upright, front first"
+  on_end_edgeways  | :width   | :depth       | :height     | "On its end, lid first"
+  on_end_broadside | :width   | :height      | :depth      | "On its end, front first"
+  flat_lid_first   | :depth   | :width       | :height     | "On its back, lid first"
+  flat_end_first   | :depth   | :height      | :width      | "On its back, end first"
 }
 
 pub fn Pose.is_tipped(self) -> Bool { @up != :height }
 
-// How the crate meets one door. The spare room is negative where the crate is too large.
-pub data Passage { door: Door, pose: Pose, spare_width: Int, spare_height: Int }
+// How the crate meets one door. The spare room is negative where the crate is too large. There's
+// a `spare_depth` only if the door has a depth.
+pub data Passage { door: Door, pose: Pose, spare_width: Int, spare_height: Int, spare_depth: Int? }
 
 pub fn Passage.spare(self) -> Int {
   claim result <= @spare_width and result <= @spare_height
-  claim result == @spare_width or result == @spare_height
+  claim if @spare_depth is some(behind) { result <= behind }
+  claim result == @spare_width or result == @spare_height or @spare_depth == result
 
-  min(@spare_width, @spare_height)
+  in_opening = min(@spare_width, @spare_height)
+  if @spare_depth is some(behind) { min(in_opening, behind) } else { in_opening }
 }
 
 // A crate that's exactly the size of the opening would jam.
 pub fn Passage.fits(self) -> Bool {
-  claim result == (@spare_width >= 1 and @spare_height >= 1)
+  claim result
+    == (@spare_width >= 1
+      and @spare_height >= 1
+      and if @spare_depth is some(behind) { behind >= 1 })
 
   @spare() > 0
 }
@@ -44,8 +52,17 @@ pub fn Passage.verdict(self) -> Verdict {
   if @has_room_for_hands() { :clear } else { :tight }
 }
 
+// The crate's size along its direction of travel, which is neither up nor across.
+spec fn length_along(crate: Block, up: Axis, across: Axis) -> Int {
+  if up != :width and across != :width { return crate.length(:width) }
+  if up != :depth and across != :depth { crate.length(:depth) } else { crate.length(:height) }
+}
+
 spec fn goes_through(crate: Block, trolley: Int, door: Door, up: Axis, across: Axis) -> Bool {
-  up != across and crate.length(across) < door.width and crate.length(up) + trolley < door.height
+  up != across
+    and crate.length(across) < door.width
+    and crate.length(up) + trolley < door.height
+    and if door.depth is some(depth) { length_along(crate, up, across) < depth }
 }
 
 // The millimetres to spare are what's left of the opening by this crate, on this trolley.
@@ -53,6 +70,11 @@ pub spec fn Passage.measures(self, crate: Block, trolley: Int) -> Bool {
   @pose.up != @pose.across
     and crate.length(@pose.across) + @spare_width == @door.width
     and trolley + crate.length(@pose.up) + @spare_height == @door.height
+    and match @door.depth {
+      none => @spare_depth is none
+      some(depth) => @spare_depth is some(behind)
+        and length_along(crate, @pose.up, @pose.across) + behind == depth
+    }
 }
 
 // This way round is allowed, and no other that's allowed leaves more room. Tipping is allowed only
@@ -64,8 +86,9 @@ pub spec fn Passage.is_best(self, crate: Block, keeps_upright: Bool, trolley: In
   (may_tip or @pose.up == :height) and every up: Axis {
     every across: Axis {
       if up != across and (may_tip or up == :height) {
-        min(@door.width - crate.length(across), @door.height - trolley - crate.length(up))
-          <= min(@spare_width, @spare_height)
+        @door.width - crate.length(across) <= @spare()
+          or @door.height - trolley - crate.length(up) <= @spare()
+          or (@door.depth is some(depth) and depth - length_along(crate, up, across) <= @spare())
       }
     }
   }
@@ -74,7 +97,8 @@ pub spec fn Passage.is_best(self, crate: Block, keeps_upright: Bool, trolley: In
 fn attempt(crate: Block, trolley: Int, door: Door, pose: Pose) -> Passage {
   spare_width = door.width - crate.length(pose.across)
   spare_height = door.height - trolley - crate.length(pose.up)
-  Passage { door, pose, spare_width, spare_height }
+  spare_depth = door.depth.map(depth => depth - crate.length(pose.along))
+  Passage { door, pose, spare_width, spare_height, spare_depth }
 }
 
 fn roomier(take a: Passage, take b: Passage) -> Passage {

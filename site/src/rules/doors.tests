@@ -43,6 +43,23 @@ test "of two ways round with the same headroom, the one with more width is taken
   expect (passage.pose, passage.spare_width, passage.spare_height) == (:front_first, 800, 10)
 }
 
+test "a crate needs room in width and in depth the same way round" {
+  // End first it's narrow enough but too long, and front first it's short enough but too wide.
+  missed = pass(tall, true, 0, Door { ..door(1100, 2500), depth: 1150 })
+  expect (missed.verdict(), missed.pose, missed.spare()) == (:blocked, :end_first, -50)
+}
+
+test "a shallow lift blocks a keep-upright crate, and another is stood on its end" {
+  (long, lift) = (Block.sized(1934, 534, 609), Door { ..door(1400, 2400), depth: 1500 })
+  blocked = pass(long, true, 150, lift)
+  expect (blocked.verdict(), blocked.pose, blocked.spare()) == (:blocked, :end_first, -434)
+  tipped = pass(long, false, 150, lift)
+  expect (tipped.verdict(), tipped.pose, tipped.spare()) == (:tipped, :on_end_edgeways, 316)
+
+  // The trolley adds no length, even lid first.
+  expect tipped.spare_depth == 1500 - 609
+}
+
 // The handlers go by these words, which no claim reads.
 test "a way round is named for the side that's down, and the side that leads" {
   pose = each(Pose.all)
