@@ -135,14 +135,16 @@ svg .paint-zone { fill: url(#hatching); stroke: var(--untouchable); stroke-width
 .doorways { display: grid; grid-template-columns: repeat(auto-fill, minmax(9rem, 1fr)); gap: 1rem 0.6rem; margin: 0; padding: 0; list-style: none }
 .doorways li { position: relative; display: grid; align-content: start; margin: 0; overflow-wrap: anywhere; break-inside: avoid }
 .doorways svg { width: 100%; margin-bottom: 0.4rem; border-radius: var(--radius); background: linear-gradient(#e6dfd0 96.4%, #8d8474 0); font-size: 11px; text-anchor: middle }
+.doorways span { font-size: 0.8rem }
 .doorways strong { color: var(--tone); font-size: 0.8rem; font-weight: 500 }
 .doorways small { color: var(--muted-foreground) }
 .doorways mark { position: absolute; top: -0.55rem; left: 0.3rem; padding: 0 0.5rem; border-radius: 1rem; background: var(--ink); color: white; font-size: 0.75rem }
 .opening { fill: white }
 .jamb { fill: none; stroke: var(--tone); stroke-width: 1.5 }
 .trolley { fill: #4a4d52 }
-.door { display: flex; flex: 1; flex-wrap: wrap; gap: 0.4rem 0.75rem; align-items: center }
-.door > input { flex: 1 1 10rem; width: 0 }
+.door { flex: 1 }
+.door, .door > div { display: flex; flex-wrap: wrap; gap: 0.4rem 0.75rem; align-items: center }
+.door > input { flex: 1 1 7rem; width: 0 }
 .beside { display: flex; gap: 0.4rem; align-items: center }
 .beside input { width: 5.5rem }
 .spread { display: flex; flex-wrap: wrap; gap: 0.5rem 1rem; align-items: center; justify-content: space-between }
@@ -173,7 +175,7 @@ svg .paint-zone { fill: url(#hatching); stroke: var(--untouchable); stroke-width
   .fields:has(.triple) { grid-template-columns: repeat(2, minmax(0, 1fr)) }
   .fields .triple, .fields .triple + label { grid-column: span 2 }
   .door > input { flex-basis: 100% }
-  .door .beside input { width: 4.25rem }
+  .door .beside input { width: 5.25rem; padding-inline: 0.5rem 0.1rem }
 }
 
 @media print {

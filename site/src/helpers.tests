@@ -1,5 +1,5 @@
 // Steps and readings that the page tests share.
-import test_tabs { BrowserTab, css }
+import test_tabs { BrowserTab, css, role }
 
 // Types into a field, and confirms it.
 pub fn enter(tab: BrowserTab, label: Str, text: Str) {
@@ -15,17 +15,39 @@ pub fn tightest_door(tab: BrowserTab) -> List<Text> { tab.texts(css(".tightest d
 
 pub fn headlines(tab: BrowserTab) -> List<Text> { tab.texts(css(".findings strong")) }
 
-// Makes the object the one whose crate is worked out by hand in rules/crate.tests.
-pub fn enter_worked_example(tab: BrowserTab) {
-  enter(tab, "Width, mm", "400")
-  enter(tab, "Depth, mm", "300")
-  enter(tab, "Height, mm", "600")
-  enter(tab, "Weight, kg", "10")
+pub fn is_all_clear(tab: BrowserTab) -> Bool { tab.count(css(".findings .is-sound")) == 1 }
+
+pub fn enter_object(tab: BrowserTab, width: Int, depth: Int, height: Int, weight: Str) {
+  enter(tab, "Width, mm", "{width}")
+  enter(tab, "Depth, mm", "{depth}")
+  enter(tab, "Height, mm", "{height}")
+  enter(tab, "Weight, kg", weight)
 }
+
+// Makes the object the one whose crate is worked out by hand in rules/crate.tests.
+pub fn enter_worked_example(tab: BrowserTab) { enter_object(tab, 400, 300, 600, "10") }
 
 pub fn go_to(tab: BrowserTab, step: Str) { tab.click(css("[role=tab] span", text: step)) }
 
 pub fn choose(tab: BrowserTab, card: Str) { tab.click(css(".choices b", text: card)) }
+
+pub fn open_example(tab: BrowserTab, name: Str) {
+  tab.click("Start from")
+  tab.click(role(:menuitem, name))
+}
+
+pub fn open_text(tab: BrowserTab, text: Str) {
+  tab.add_file("crate.json", "application/json", text.bytes)
+  tab.type(css("input[type=file]"), "crate.json")
+}
+
+// Starts from the blank design with this foam, and ends on the Object step.
+pub fn start_blank(tab: BrowserTab, foam: Str = "Polyethylene 35") {
+  open_example(tab, "Untitled object")
+  go_to(tab, "Foam")
+  choose(tab, foam)
+  go_to(tab, "Object")
+}
 
 // Each row of a table, with a bar between its cells.
 pub fn rows(tab: BrowserTab, selector: Str) -> List<Text> {

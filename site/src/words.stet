@@ -47,7 +47,14 @@ pub fn faces(of: [Face]) -> Text {
 pub fn clearance(passage: Passage) -> Text {
   if passage.fits() {
     least = passage.spare()
-    way = if least == passage.spare_width { "width" } else if least == passage.spare_height { "height" } else { "depth" }
+    way = if least == passage.spare_width {
+      "width"
+    } else if least == passage.spare_height {
+      "height"
+    } else {
+      "depth"
+    }
+
     return "{mm(least)} to spare in {way}"
   }
 

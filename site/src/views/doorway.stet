@@ -43,6 +43,7 @@ pub view Doorways(of: Crate, trolley: Int) {
       <li class="is-{passage.verdict().name}">
         <Doorway passage={passage} seen={silhouette(of.stack.outside, passage, trolley)} fit={fit}/>
         <b>{passage.door.title()}</b>
+        if passage.door.depth is some(depth) { <span>"{words.mm(depth)} deep"</span> }
         <strong>{words.clearance(passage)}</strong>
         <small>{passage.pose.label}</small>
         if @tightest?.door.id == passage.door.id { <mark>"Tightest"</mark> }

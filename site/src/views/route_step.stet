@@ -16,7 +16,7 @@ pub view RouteStep() {
       } else {
         "This crate may be tipped, but only where it won't pass upright."
       }
-      " Give each door's clear opening in mm."
+      " Give each door's clear opening in mm. For a lift or a lorry, give the clear depth behind it too."
     </p>
   </hgroup>
   <Doorways of={workshop.built} trolley={@route.trolley}/>
@@ -71,30 +71,44 @@ view DoorFields(door: Door) {
       value={door.name}
       on.change={change(door.id, it => it.name = value)}
     />
-    <label class="beside">
-      <input
-        type="number"
-        aria-label="Width of {door.title()}"
-        min={min_opening}
-        max={max_opening}
-        value={door.width}
-        on.change={change(door.id, it => it.width = value)}
-      />
-      "wide"
-    </label>
-    <label class="beside">
-      <input
-        type="number"
-        aria-label="Height of {door.title()}"
-        min={min_opening}
-        max={max_opening}
-        value={door.height}
-        on.change={change(door.id, it => it.height = value)}
-      />
-      "high"
-    </label>
-    <button class="ghost icon" aria-label="Remove {door.title()}" on.click={remove()}>
-      <Icon name={icons.x}/>
-    </button>
+    <div>
+      <label class="beside">
+        <input
+          type="number"
+          aria-label="Width of {door.title()}"
+          min={min_opening}
+          max={max_opening}
+          value={door.width}
+          on.change={change(door.id, it => it.width = value)}
+        />
+        "wide"
+      </label>
+      <label class="beside">
+        <input
+          type="number"
+          aria-label="Height of {door.title()}"
+          min={min_opening}
+          max={max_opening}
+          value={door.height}
+          on.change={change(door.id, it => it.height = value)}
+        />
+        "high"
+      </label>
+      <label class="beside">
+        <input
+          type="number"
+          aria-label="Depth of {door.title()}"
+          placeholder="No limit"
+          min={min_opening}
+          max={max_opening}
+          value={door.depth}
+          on.change={change(door.id, it => it.depth = value)}
+        />
+        "deep"
+      </label>
+      <button class="ghost icon" aria-label="Remove {door.title()}" on.click={remove()}>
+        <Icon name={icons.x}/>
+      </button>
+    </div>
   </div>
 }

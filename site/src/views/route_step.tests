@@ -1,5 +1,8 @@
-import test_tabs { BrowserTab, css, open_tab }
-import ../helpers { enter, go_to, headlines, tightest_door }
+import test_tabs { BrowserTab, css, open_tab, role }
+import ../helpers {
+  enter, enter_object, go_to, headlines, is_all_clear, open_text, outside_size, start_blank,
+  tightest_door,
+}
 
 with test_tabs
 
@@ -101,4 +104,109 @@ test "a crate that's too long for the goods lift doesn't get the all-clear" {
 
   // The crate is 5,234 mm long. The lift is 2,400 deep, and the lorry 6,000.
   expect headlines(tab) == ["Goods lift: 2,834 mm too shallow."]
+}
+
+// An object of 40 kg that's 300 mm deep and high, and one door of 1,400 × 2,400.
+fn open_long_object(width: Int) -> BrowserTab {
+  tab = open_tab("/")
+  start_blank(tab)
+  enter_object(tab, width, 300, 300, "40")
+  go_to(tab, "Route")
+  enter(tab, "Trolley height, mm", "150")
+  tab.click("Add a door")
+  enter(tab, "Width of Door 1", "1400")
+  enter(tab, "Height of Door 1", "2400")
+  tab
+}
+
+test "a new door has no depth, and one that's given is kept until it's cleared" {
+  tab = open_long_object(5000)
+  expect outside_size(tab) == "5,234 × 534 × 609 mm" and tab.value("Depth of Door 1") == ""
+  expect tightest_door(tab) == ["Door 1", "866 mm to spare in width"] and is_all_clear(tab)
+
+  enter(tab, "Depth of Door 1", "2400")
+  tab.click("Save")
+  other = open_tab("/", browser: "colleague")
+  open_text(other, tab.downloads()[0].text())
+  tab.reload()
+  for it in [tab, other] {
+    expect it.texts(css(".findings .is-danger strong")) == ["Door 1: 2,834 mm too shallow."]
+    expect not is_all_clear(it)
+  }
+
+  go_to(tab, "Route")
+  enter(tab, "Depth of Door 1", "")
+  expect is_all_clear(tab)
+}
+
+test "a depth that can't be is refused as such a width is, and doesn't clear the last one" {
+  text = each("99", "20001", "0", "150.5")
+  (label, before) = each(("Width of Goods lift", "1400"), ("Depth of Goods lift", "2400"))
+  tab = open_route()
+  enter(tab, label, text)
+  tab.focus("Add a door")
+  expect tab.count(role(:alert)) == 1 and tab.value(label) == before and tab.is_disabled("Undo")
+}
+
+test "a door's picture gives its depth, if it has one" {
+  tab = open_route()
+  expect tab.texts(css(".doorways :is(b, span)"))
+    == ["Store room", "Goods lift", "2,400 mm deep", "Lorry", "6,000 mm deep", "Gallery"]
+  enter(tab, "Depth of Store room", "100")
+  enter(tab, "Depth of Goods lift", "")
+  enter(tab, "Depth of Lorry", "20000")
+  expect tab.texts(css(".doorways :is(b, span)"))
+    == ["Store room", "100 mm deep", "Goods lift", "Lorry", "20,000 mm deep", "Gallery"]
+}
+
+test "a shallow lift stops the crate, unless it may be stood on its end" {
+  tab = open_long_object(1700)
+  enter(tab, "Depth of Door 1", "1500")
+  expect tab.texts(css(".findings .is-danger p"))
+    == ["Door 1: 434 mm too shallow. It won't pass upright, and mustn't be tipped."]
+  go_to(tab, "Object")
+  tab.click("Keep upright")
+  expect tightest_door(tab) == ["Door 1", "316 mm to spare in height, tipped"]
+  expect tab.texts(css(".findings p")) == ["Door 1: passes only if tipped. On its end, lid first."]
+}
+
+test "a depth decides which way round the crate goes, and what's to spare" {
+  tab = open_route()
+  enter(tab, "Width of Store room", "700")
+  enter(tab, "Height of Store room", "2000")
+  for (depth, pose, clearance, verdict) in [
+    ("", "end", "186 mm to spare in width", "it passes every door upright"),
+    ("600", "front", "46 mm to spare in width", "There's no room for hands."),
+    ("515", "front", "1 mm to spare in depth", "There's no room for hands."),
+    ("514", "front", "nothing to spare in depth", "It won't pass upright"),
+  ] {
+    enter(tab, "Depth of Store room", depth)
+    expect tab.texts(css(".doorways li:first-child :is(strong, small)"))
+      == [clearance, "Upright, {pose} first"]
+    expect tab.has_text(css(".findings"), verdict)
+  }
+
+  enter(tab, "Width of Store room", "500")
+  enter(tab, "Height of Store room", "1000")
+  enter(tab, "Depth of Store room", "600")
+  expect headlines(tab) == ["Store room: 14 mm too narrow, 99 mm too low and 54 mm too shallow."]
+}
+
+test "a depth can make another door the tightest" {
+  tab = open_route()
+  expect tightest_door(tab) == ["Store room", "306 mm to spare in width"] and is_all_clear(tab)
+  enter(tab, "Depth of Goods lift", "700")
+  expect tightest_door(tab) == ["Goods lift", "186 mm to spare in depth"]
+  expect tab.texts(css(".doorways li:has(mark) small")) == ["Upright, front first"]
+}
+
+test "a design that was saved before doors had depths opens with none" {
+  saved = `{"object":{"name":"Clock","width":420,"depth":280,"height":640,"weight":14.00,`
+    + `"keeps_upright":true,"zones":[]},"packing":{"foam":"polyethylene"},"route":{"doors":[`
+    + `{"id":2,"name":"Goods lift","width":1400,"height":2400},`
+    + `{"id":3,"name":"Lorry","width":2300,"height":2450}],"trolley":150}}`
+  tab = open_route()
+  if each(true, false) { tab.store(:local, "design", saved) } else { open_text(tab, saved) }
+  expect tab.texts(css(".doorways :is(b, span)")) == ["Goods lift", "Lorry"]
+  expect tab.value("Depth of Goods lift") == "" and tab.value("Depth of Lorry") == ""
 }

@@ -1,19 +1,9 @@
 import json
-import test_tabs { BrowserTab, css, open_tab, role }
-import ../helpers { enter, headlines, outside_size }
+import test_tabs { css, open_tab, role }
+import ../helpers { enter, headlines, open_example, open_text, outside_size }
 import ../words
 
 with test_tabs
-
-fn open_example(tab: BrowserTab, name: Str) {
-  tab.click("Start from")
-  tab.click(role(:menuitem, name))
-}
-
-fn open_text(tab: BrowserTab, text: Str) {
-  tab.add_file("crate.json", "application/json", text.bytes)
-  tab.type(css("input[type=file]"), "crate.json")
-}
 
 test "each example shows a different problem, and Undo brings back the work before it" {
   (name, expected) = each(
