@@ -1,5 +1,7 @@
 import test_tabs { BrowserTab, css, open_tab }
-import ../helpers { choose, enter, go_to, headlines, outside_size, rows }
+import ../helpers {
+  choose, enter, enter_object, go_to, headlines, is_all_clear, outside_size, rows, start_blank,
+}
 
 with test_tabs
 
@@ -62,4 +64,30 @@ test "a lining that would buckle isn't just said to be in range" {
   tab.click("Show: Left can't be padded.")
   expect tab.texts(css(".verdict .muted"))
     == ["Lining the whole face would load it at 5.36 kPa, which is in range, but would buckle."]
+}
+
+fn pad_counts(tab: BrowserTab) -> List<Text> {
+  tab.texts(css(".pad-table tbody tr > :nth-child(3)"))
+}
+
+test "an object isn't perched on two pads where four would be in range" {
+  tab = open_tab("/")
+  start_blank(tab)
+  enter_object(tab, 600, 400, 500, "2.6")
+  go_to(tab, "Foam")
+  expect pad_counts(tab) == ["4", "4", "4", "4", "4", "4"] and is_all_clear(tab)
+}
+
+test "an object that can only be perched gets a warning, until it has a softer foam" {
+  tab = open_tab("/")
+  start_blank(tab)
+  enter_object(tab, 600, 400, 500, "1.5")
+  go_to(tab, "Foam")
+  expect pad_counts(tab) == ["2", "2", "2", "2", "2", "2"] and not is_all_clear(tab)
+  faces = ["Front", "Back", "Left", "Right", "Top", "Bottom"]
+  expect tab.texts(css(".findings .is-warning strong"))
+    == faces.map(face => "{face} pads have a narrow stance.")
+
+  choose(tab, "Polyether 22")
+  expect pad_counts(tab) == ["4", "4", "4", "4", "4", "4"] and is_all_clear(tab)
 }
