@@ -3,6 +3,7 @@ import ./rules/block { Face }
 import ./rules/crate { Crate, Cushion }
 import ./rules/design { Design, Door, Object, Zone }
 import ./rules/doors { Passage }
+import ./rules/stance
 import ./words
 
 pub type Severity = danger | warning
@@ -70,12 +71,16 @@ spec fn has_floor_for(door: Door, across: Int, along: Int) -> Bool {
 }
 
 // What the registrar takes from the all-clear, in terms of what she entered. The object rests on
-// foam on all six faces, and the crate stands on its trolley through every door on the route.
+// pads that span a quarter of each face, and the crate stands on its trolley through every door on
+// the route.
 pub proof fn all_clear_is_true(plan: Design) {
   claim if crate.build(plan) returns built and about(built) returns found and found.is_empty() {
     outside = built.stack.outside
     (width, depth) = (outside.length(:width), outside.length(:depth))
-    (every face: Face { built.cushions[Int(face)].padding is :padded(_) })
+    (every face: Face {
+      built.cushions[Int(face)].padding is :padded(pads)
+        and stance.spans_a_quarter(plan.object.block().outline(face), pads)
+    })
       and every door in plan.route.doors {
         (has_floor_for(door, width, depth) or has_floor_for(door, depth, width))
           and plan.route.trolley + outside.length(:height) + 50 <= door.height

@@ -1,5 +1,8 @@
-import ./rules/design { Door }
+import random
+import ./rules/design { Door, Hundredths, Kilograms, Length, Packing }
 import ./rules/doors { Pose }
+import ./rules/foam
+import ./rules/rect { Rect }
 
 test "a door's finding tells of each thing that's wrong, and of nothing else" {
   spares = [-7, 0, 1, 49, 50]
@@ -35,4 +38,76 @@ test "depth comes after width and height, in a tie and in a list of faults" {
   door = Door { id: 1, name: "Lift", width: 900, height: 2100, depth: 900 }
   passage = Passage { door, pose: :end_first, spare_width, spare_height, spare_depth }
   expect words.clearance(passage) == expected
+}
+
+// An object whose front is up to `sides` of the smallest pads each way, and which weighs up to what
+// sixteen of them can carry. Light ones are the likeliest.
+fn drawn_object(seed: u32, packing: Packing, sides: Int) -> Object {
+  var rng = random.new(seed)
+  (side, rating) = (packing.thickness.mm, foam.rating(packing.foam_for(:front), packing.thickness))
+  (width, height) = (Length(10 + rng.below(sides * side)), Length(10 + rng.below(sides * side)))
+  most_grams = (1 << rng.below(5)) * side * side * rating.high / 9810
+  weight = Kilograms(Hundredths.units(1 + rng.below(most_grams / 10)))
+  var object = Object {
+    name: "",
+    width,
+    depth: 100,
+    height,
+    weight,
+    keeps_upright: true,
+    zones: [],
+  }
+
+  for _ in 0..rng.below(3) {
+    (x, y) = (rng.below(width), rng.below(height))
+    area = Rect { x, y, width: 1 + rng.below(width - x), height: 1 + rng.below(height - y) }
+    object.add_zone(:front, area)
+  }
+
+  object
+}
+
+// Twice what a tight string encloses. It runs from one corner to another wherever all the rest are
+// to the left of that stretch, or on it.
+fn twice_enclosed(pads: [Rect]) -> Int {
+  var corners = List<(Int, Int)>(), total = 0
+  for it in pads {
+    for corner in [(it.x, it.y), (it.right(), it.y), (it.x, it.top()), (it.right(), it.top())] {
+      if not corners.has(corner) { corners.push(corner) }
+    }
+  }
+
+  for (ax, ay) in corners {
+    for (bx, by) in corners {
+      is_stretch = corners.all(((x, y)) => {
+        left = (bx - ax) * (y - ay) - (by - ay) * (x - ax)
+        left > 0 or (left == 0 and (x - ax) * (x - bx) + (y - ay) * (y - by) <= 0)
+      })
+
+      if is_stretch { total += ax * by - ay * bx }
+    }
+  }
+
+  total
+}
+
+test "pads that span under a quarter get a warning, and never where four would do" (
+  seed: u32,
+  packing: Packing,
+) {
+  front = crate.cushion(drawn_object(seed, packing, each(3, 8, 40)), packing, :front)
+  if front.is_flagged() { return }
+  (need, side) = (front.need, front.need.thickness)
+  is_narrow = 2 * twice_enclosed(front.pads()) < need.face.area()
+  said = about_pads(front)?.headline
+  if front.is_lopsided() {
+    expect said == "Front pads are lopsided."
+  } else if is_narrow {
+    expect said == "Front pads have a narrow stance."
+  } else {
+    expect said is none
+  }
+
+  four_fit = need.zones.is_empty() and need.face.short_side() >= 2 * side
+  if four_fit and 4 * side * side * need.rating.low <= need.weight * 9810 { expect said is none }
 }
