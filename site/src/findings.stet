@@ -13,10 +13,18 @@ pub type Subject = pads(Face) | zones(Face) | route
 
 pub data Finding { severity: Severity, subject: Subject, headline: Text, detail: Text }
 
+spec fn is_steady(cushion: Cushion) -> Bool {
+  cushion.padding is :padded(_) and not cushion.is_lopsided() and not cushion.has_narrow_stance()
+}
+
+spec fn is_spread(cushion: Cushion) -> Bool {
+  cushion.padding is :padded(pads) and stance.spans_a_quarter(cushion.need.face, pads)
+}
+
 // Every face is padded and steady, every door is passed upright with room for hands, and every
 // untouchable area is on its face.
 spec fn is_all_clear(of: Crate) -> Bool {
-  (every it in of.cushions { it.padding is :padded(_) and not it.is_lopsided() })
+  (every it in of.cushions { is_steady(it) })
     and (every it in of.passages { it.pose.up == :height and it.spare() >= 50 })
     and every it in of.object.zones { of.object.block().outline(it.face).contains(it.rect()) }
 }
@@ -37,6 +45,9 @@ pub fn about(of: Crate) -> List<Finding> {
 
   // The page gives its all-clear when there are no findings.
   claim result.is_empty() == is_all_clear(of)
+  claim if result.is_empty() {
+    every it in of.cushions { is_spread(it) }
+  }
 
   // The dangers come first.
   claim every at in 1..result.size {
@@ -89,7 +100,8 @@ pub proof fn all_clear_is_true(plan: Design) {
 }
 
 pub fn about_pads(cushion: Cushion) -> Finding? {
-  claim (result is none) == (cushion.padding is :padded(_) and not cushion.is_lopsided())
+  claim (result is none) == is_steady(cushion)
+  claim result is not none or is_spread(cushion)
   claim if result is some(it) {
     it.subject == :pads(cushion.face)
       and (it.severity == :danger) == (cushion.padding is :flagged(_))
@@ -106,19 +118,19 @@ pub fn about_pads(cushion: Cushion) -> Finding? {
     }
   }
 
-  if not cushion.is_lopsided() { return none }
-  detail = if cushion.need.balance_on(cushion.pads()) == :one_sided {
-    "They're all to one side of the middle, so the object could rock off them."
-  } else {
-    "They share the weight unevenly, so the foam on one side could be crushed."
+  (problem, detail) = match cushion.need.balance_on(cushion.pads()) {
+    :one_sided =>
+      ("are lopsided", "They're all to one side of the middle, so the object could rock off them.")
+    :uneven =>
+      ("are lopsided", "They share the weight unevenly, so the foam on one side could be crushed.")
+    :even if cushion.has_narrow_stance() => (
+      "have a narrow stance",
+      "They span less than a quarter of the face, so the object could rock.",
+    )
+    :even => return none
   }
 
-  Finding {
-    severity: :warning,
-    subject,
-    headline: "{cushion.face.label} pads are lopsided.",
-    detail,
-  }
+  Finding { severity: :warning, subject, headline: "{cushion.face.label} pads {problem}.", detail }
 }
 
 fn about_door(passage: Passage, keeps_upright: Bool) -> Finding? {

@@ -7,6 +7,7 @@ import ./layers { Layer, Stack }
 import ./padding { Need, Padding }
 import ./parts { Part }
 import ./rect { Rect }
+import ./stance
 
 part proofs/crate
 
@@ -24,6 +25,10 @@ pub fn Cushion.is_flagged(self) -> Bool { @padding is :flagged(_) }
 
 pub fn Cushion.is_lopsided(self) -> Bool {
   not @is_flagged() and @need.balance_on(@pads()) != :even
+}
+
+pub fn Cushion.has_narrow_stance(self) -> Bool {
+  not @is_flagged() and stance.is_narrow(@need.face, @pads())
 }
 
 // The static load on the pads, in pascals.

@@ -5,6 +5,7 @@ import ./foam { Grams, Rating }
 import ./layouts
 import ./rect { Rect }
 import ./room
+import ./stance
 
 part proofs/padding
 
@@ -124,11 +125,13 @@ pub fn Need.balance_on(self, pads: [Rect]) -> Balance {
   balance.of(@face, pads, F64(@rating.high) / foam.load(@weight, total_area(pads)))
 }
 
-// What's wrong with a sound layout, with the worst first.
-fn Need.drawbacks(self, pads: [Rect]) -> (Int, Bool, Bool) {
+// What's wrong with a sound layout, with the worst first. A lopsided one's stance doesn't count.
+fn Need.drawbacks(self, pads: [Rect]) -> (Int, Bool, Bool, Bool) {
+  sharing = @balance_on(pads)
+  is_narrow = sharing == :even and stance.is_narrow(@face, pads)
   best = @rating.best_area(@weight)
   is_far_from_best = (total_area(pads) - best).abs() > best / 4
-  (Int(@balance_on(pads)), pads.size == 1, is_far_from_best)
+  (Int(sharing), is_narrow, pads.size == 1, is_far_from_best)
 }
 
 // The proposals aren't trusted to find a layout, so their failing is no reason for a flag. Where

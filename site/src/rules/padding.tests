@@ -30,6 +30,14 @@ test "a light object gets fewer pads, and then is flagged" {
   expect need(637).plan() == :flagged(:too_light)
 }
 
+test "the foam's best load is given up only to avoid a narrow stance" {
+  // 2.6 kg does best on two pads. They span 130 × 50 of the first face, and 140 × 50 of the second.
+  expect Need { ..need(2600), face: square(0, 0, 160) }.plan()
+    == :padded([square(15, 55, 50), square(95, 55, 50)])
+  expect Need { ..need(2600), face: square(0, 0, 170) }.plan()
+    == :padded([square(15, 105, 50), square(105, 105, 50), square(15, 15, 50), square(105, 15, 50)])
+}
+
 test "a heavy object is padded until the whole face isn't enough" {
   // 240,000 square millimetres reach 10 kPa at 244,648.3 g.
   expect need(244_648).plan() == :padded([need(244_648).face])

@@ -91,3 +91,24 @@ test "an object that can only be perched gets a warning, until it has a softer f
   choose(tab, "Polyether 22")
   expect pad_counts(tab) == ["4", "4", "4", "4", "4", "4"] and is_all_clear(tab)
 }
+
+test "a pad that's a quarter of its face is enough, and less is warned of wherever pads are" {
+  tab = open_tab("/")
+  start_blank(tab)
+  enter_object(tab, 100, 100, 100, "0.64")
+  expect is_all_clear(tab)
+
+  enter(tab, "Width, mm", "101")
+  why = "They span less than a quarter of the face, so the object could rock."
+  warnings =
+    ["Front", "Back", "Top", "Bottom"].map(face => "{face} pads have a narrow stance. {why}")
+  expect tab.texts(css(".findings p")) == warnings
+  tab.click("Show: Bottom pads have a narrow stance.")
+  expect tab.texts(css(".verdict .warning")) == [warnings[3]]
+
+  go_to(tab, "Cutting list")
+  expect rows(tab, ".cutting-table")[0]
+    == "Foam pads | Polyethylene 35 | all faces | 6 | 50 | 50 | 50"
+  tab.click("Download CSV")
+  expect warnings.all(it => tab.downloads()[0].text().contains(it))
+}
