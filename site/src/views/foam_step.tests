@@ -1,6 +1,7 @@
 import test_tabs { BrowserTab, css, open_tab }
 import ../helpers {
-  choose, enter, enter_object, go_to, headlines, is_all_clear, outside_size, rows, start_blank,
+  choose, enter, enter_object, go_to, headlines, is_all_clear, open_example, outside_size, rows,
+  start_blank,
 }
 
 with test_tabs
@@ -111,4 +112,38 @@ test "a pad that's a quarter of its face is enough, and less is warned of wherev
     == "Foam pads | Polyethylene 35 | all faces | 6 | 50 | 50 | 50"
   tab.click("Download CSV")
   expect warnings.all(it => tab.downloads()[0].text().contains(it))
+}
+
+// Each flagged face, and whether it's told to try thinner pads.
+fn flags(tab: BrowserTab) -> List<(Text, Bool)> {
+  tab.texts(css(".findings .is-danger p"))
+    .map(it => (Text(it.cut(' ').0), it.ends_with(" Thinner pads can be smaller.")))
+}
+
+test "a top that's all untouchable isn't told to try thinner pads" {
+  tab = open_tab("/")
+  start_blank(tab, foam: "Polyester 33")
+  enter_object(tab, 220, 220, 380, "2.4")
+  tab.click("Top")
+  tab.click("Add an area")
+  for (label, text) in [("Across", "0"), ("Up", "0"), ("Wide", "220"), ("High", "220")] {
+    enter(tab, label, text)
+  }
+
+  expect flags(tab) == [("Top", false)]
+}
+
+test "a panel's edges, or a frame, are told to try thinner pads only if those would fit" {
+  tab = open_tab("/")
+  start_blank(tab, foam: "Polyester 33")
+  enter_object(tab, 600, 20, 800, "2")
+  expect flags(tab) == [("Left", false), ("Right", false), ("Top", false), ("Bottom", false)]
+  enter(tab, "Depth, mm", "30")
+  expect flags(tab) == [("Left", true), ("Right", true), ("Top", true), ("Bottom", true)]
+  go_to(tab, "Foam")
+  choose(tab, "25 mm")
+  expect flags(tab).is_empty()
+
+  open_example(tab, "Beetle in a glazed case")
+  expect flags(tab) == [("Front", true)]
 }
