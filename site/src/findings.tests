@@ -1,7 +1,7 @@
 import random
 import ./rules/design { Door, Hundredths, Kilograms, Length, Packing }
 import ./rules/doors { Pose }
-import ./rules/foam
+import ./rules/foam { Thickness }
 import ./rules/rect { Rect }
 
 test "a door's finding tells of each thing that's wrong, and of nothing else" {
@@ -110,4 +110,36 @@ test "pads that span under a quarter get a warning, and never where four would d
 
   four_fit = need.zones.is_empty() and need.face.short_side() >= 2 * side
   if four_fit and 4 * side * side * need.rating.low <= need.weight * 9810 { expect said is none }
+}
+
+test "thinner pads are advised exactly when taking that advice can lift the flag" (
+  seed: u32,
+  packing: Packing,
+) {
+  object = drawn_object(seed, packing, each(2, 4, 8))
+  is_flagged = Thickness.all.map(
+    thickness => crate.cushion(object, Packing { ..packing, thickness }, :front).is_flagged()
+  )
+  chosen = Int(packing.thickness)
+  said = about_pads(crate.cushion(object, packing, :front))?.detail else ""
+  expect said.contains("Thinner pads can be smaller")
+    == (is_flagged[chosen] and is_flagged[..chosen].has(false))
+}
+
+test "a face that's short of room is told of thinner pads, if they'd find it enough" {
+  // Pads of 50 mm fit only down the left, and carry 36.7 kg. Ones of 25 go all round, and carry
+  // 42.8.
+  var object = Object {
+    name: "",
+    width: 400,
+    depth: 300,
+    height: 600,
+    weight: 40,
+    keeps_upright: true,
+    zones: [],
+  }
+
+  object.add_zone(:front, Rect { x: 60, y: 40, width: 300, height: 520 })
+  expect about_pads(crate.cushion(object, Packing { foam: :polyethylene }, :front))?.detail
+    == "Polyethylene 35 needs 392 cm² to carry this weight, and room was found for only 360 cm². Thinner pads can be smaller."
 }
