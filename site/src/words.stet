@@ -76,17 +76,17 @@ fn shortfall(spare: Int, way: Str, fault: Str) -> Text? {
 
 pub fn why_flagged(cushion: Cushion, flag: Flag) -> Text {
   need = cushion.need
-  hint = if need.thickness > foam.Thickness.mm25.mm { " Thinner pads can be smaller." } else { "" }
-  match flag {
-    :no_patch =>
-      "No clear patch is {mm(need.thickness)} each way, and a narrower pad would buckle.{hint}"
+  reason = match flag {
+    :no_patch => "No clear patch is {mm(need.thickness)} each way, and a narrower pad would buckle."
     :too_light =>
-      "The object is too light to compress even the smallest pad of {cushion.foam.label}.{hint}"
+      "The object is too light to compress even the smallest pad of {cushion.foam.label}."
     :too_heavy(room) => {
       (wanted, found) = told_apart(need.rating.least_area(need.weight), room)
       "{cushion.foam.label} needs {wanted} to carry this weight, and room was found for only {found}."
     }
   }
+
+  if cushion.works_thinner() { "{reason} Thinner pads can be smaller." } else { reason }
 }
 
 pub fn if_lined(need: Need) -> Text {

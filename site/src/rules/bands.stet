@@ -45,6 +45,20 @@ pub fn in_columns(face: Rect, zones: [Rect], least_side: Int) -> List<Rect> {
   in_rows(transposed(face), zones.map(transposed), least_side).map(transposed)
 }
 
+// How much of the face is under these rectangles, which lie on it and may overlap.
+pub fn area_covered(face: Rect, rects: [Rect]) -> Int {
+  left_to_right = rects.sorted_by(it => it.x)
+  var area = 0, y = 0
+  for edge in rects.flat_map(it => [it.y, it.top()]).sorted() {
+    if edge == y { continue }
+    band = Rect { ..face, y, height: edge - y }
+    area += band.area() - row(band, left_to_right, 1).sum(gap => gap.area())
+    y = edge
+  }
+
+  area
+}
+
 fn transposed(it: Rect) -> Rect {
   Rect { x: it.y, y: it.x, width: it.height, height: it.width }
 }

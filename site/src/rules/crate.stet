@@ -2,7 +2,7 @@
 import ./block { Block, Face, Point }
 import ./design { Design, Hundredths, Object, Packing, Zone }
 import ./doors { Passage }
-import ./foam { Foam }
+import ./foam { Foam, Thickness }
 import ./layers { Layer, Stack }
 import ./padding { Need, Padding }
 import ./parts { Part }
@@ -29,6 +29,14 @@ pub fn Cushion.is_lopsided(self) -> Bool {
 
 pub fn Cushion.has_narrow_stance(self) -> Bool {
   not @is_flagged() and stance.is_narrow(@need.face, @pads())
+}
+
+// Whether the same foam would pad this face at some lesser thickness. Each has its own range, so
+// the thinnest may fail where another works.
+pub fn Cushion.works_thinner(self) -> Bool {
+  Thickness.all.filter(it => it.mm < @need.thickness).any(thinner => {
+    Need { ..copy @need, rating: foam.rating(@foam, thinner), thickness: thinner.mm }.gets_pads()
+  })
 }
 
 // The static load on the pads, in pascals.

@@ -95,6 +95,15 @@ pub fn Need.plan(self) -> Padding {
   :padded(sound.min_by(pads => @drawbacks(pads)) else return @last_resort())
 }
 
+// Whether `plan` would pad the face. Its search is slow on a crowded one, so it's left to decide
+// only what the room doesn't plainly settle.
+pub fn Need.gets_pads(self) -> Bool {
+  (least, most) = (@rating.least_area(@weight), @rating.most_area(@weight))
+  if @thickness * @thickness > most { return false }
+  if room.reachable_area(@face, @zones, @thickness) < least { return false }
+  total_area(room.patches(@face, @zones, @thickness)) >= least or @plan() is :padded(_)
+}
+
 // A flag costs the registrar a layout that would have done only if the face is crowded: it has an
 // untouchable area, it's short of room, and that layout has several pads.
 pub proof fn flag_is_needed(need: Need, flag: Flag, pads: [Rect]) {

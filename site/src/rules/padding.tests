@@ -28,6 +28,7 @@ test "a light object gets fewer pads, and then is flagged" {
   // One pad of 50 mm reaches 2.5 kPa at 637.1 g.
   expect need(638).plan() == :padded([square(175, 275, 50)])
   expect need(637).plan() == :flagged(:too_light)
+  expect need(638).gets_pads() and not need(637).gets_pads()
 }
 
 test "the foam's best load is given up only to avoid a narrow stance" {
@@ -42,6 +43,7 @@ test "a heavy object is padded until the whole face isn't enough" {
   // 240,000 square millimetres reach 10 kPa at 244,648.3 g.
   expect need(244_648).plan() == :padded([need(244_648).face])
   expect need(244_649).plan() == :flagged(:too_heavy(240_000))
+  expect need(244_648).gets_pads() and not need(244_649).gets_pads()
 }
 
 test "a narrow edge gets one pad at each end, and not two side by side" {
@@ -72,7 +74,9 @@ test "a face is flagged only for a reason that's true" (
     marks.map(((x, y, w, h)) => Rect { x: x * 10, y: y * 10, width: w * 4 + 1, height: h * 4 + 1 })
   weight = Grams(10 + heft.pow(3))
   rating = foam.rating(kind, thickness)
-  match Need { face, zones, weight, rating, thickness: thickness.mm }.plan() {
+  drawn = Need { face, zones, weight, rating, thickness: thickness.mm }
+  expect drawn.gets_pads() == (drawn.plan() is :padded(_))
+  match drawn.plan() {
     :padded(pads) => {
       expect pads.all(pad => zones.all(zone => pad.overlap(zone) is none))
 
@@ -148,7 +152,7 @@ test "a face isn't flagged if pads in rows or in columns would do" (
   weight = Grams(min(total_area(pads) * rating.high / 9810, 1_000_000))
   crowded = Need { face, zones, weight, rating, thickness: side }
   expect crowded.accepts(pads)
-  expect crowded.plan() is :padded(_)
+  expect crowded.plan() is :padded(_) and crowded.gets_pads()
 }
 
 fn on_its_side(it: Rect) -> Rect {
@@ -159,7 +163,7 @@ fn on_its_side(it: Rect) -> Rect {
 test "a face can be flagged though pads that interlock would just do" {
   // 243 kg needs 238,383 square millimetres. Rows or columns waste 40 × 10 beside the area.
   crowded = need(243_000, zones: [square(180, 280, 40)])
-  expect crowded.plan() == :flagged(:too_heavy(238_000))
+  expect crowded.plan() == :flagged(:too_heavy(238_000)) and not crowded.gets_pads()
   expect crowded.accepts([
     Rect { x: 0, y: 0, width: 220, height: 280 },
     Rect { x: 220, y: 0, width: 180, height: 320 },

@@ -107,6 +107,11 @@ pub fn largest_patch(region: Rect, obstacles: [Rect], least_side: Int) -> Rect? 
   clear_rects(region, obstacles, least_side).max_by(it => it.area())
 }
 
+// How much of the face some pad could lie on. No layout has more foam than this.
+pub fn reachable_area(face: Rect, zones: [Rect], least_side: Int) -> Int {
+  bands.area_covered(face, clear_rects(face, zones, least_side))
+}
+
 // Takes the largest clear rectangle again and again, until there's no room for another.
 pub fn patches(region: Rect, obstacles: [Rect], least_side: Int) -> List<Rect> {
   require least_side > 0

@@ -25,3 +25,13 @@ test "no clear rectangle is larger than the one that's found" (
   expect found?.area() == clear.map(it => it.area()).max()
   if found is some(patch) { expect clear.has(patch) }
 }
+
+test "the reachable area counts each square that some pad could lie on, once" (
+  cells: List<(Cell, Cell, Cell, Cell)>,
+) {
+  zones = cells.map(((x, y, w, h)) => Rect { x, y, width: w / 2 + 1, height: h / 2 + 1 })
+  sites = every_rect(8, 2).filter(it => zones.all(zone => it.overlap(zone) is none))
+  squares = every_rect(8, 1).filter(it => it.area() == 1)
+  expect reachable_area(Rect { x: 0, y: 0, width: 8, height: 8 }, zones, 2)
+    == squares.count(square => sites.any(site => site.contains(square)))
+}
