@@ -44,7 +44,8 @@ test "depth comes after width and height, in a tie and in a list of faults" {
 // sixteen of them can carry. Light ones are the likeliest.
 fn drawn_object(seed: u32, packing: Packing, sides: Int) -> Object {
   var rng = random.new(seed)
-  (side, rating) = (packing.thickness.mm, foam.rating(packing.foam_for(:front), packing.thickness))
+  thickness = packing.thickness_for(:front)
+  (side, rating) = (thickness.mm, foam.rating(packing.foam_for(:front), thickness))
   (width, height) = (Length(10 + rng.below(sides * side)), Length(10 + rng.below(sides * side)))
   most_grams = (1 << rng.below(5)) * side * side * rating.high / 9810
   weight = Kilograms(Hundredths.units(1 + rng.below(most_grams / 10)))
@@ -118,9 +119,13 @@ test "thinner pads are advised exactly when taking that advice can lift the flag
 ) {
   object = drawn_object(seed, packing, each(2, 4, 8))
   is_flagged = Thickness.all.map(
-    thickness => crate.cushion(object, Packing { ..packing, thickness }, :front).is_flagged()
+    thickness => crate.cushion(
+      object,
+      Packing { foam: packing.foam_for(:front), thickness },
+      :front,
+    ).is_flagged()
   )
-  chosen = Int(packing.thickness)
+  chosen = Int(packing.thickness_for(:front))
   said = about_pads(crate.cushion(object, packing, :front))?.detail else ""
   expect said.contains("Thinner pads can be smaller")
     == (is_flagged[chosen] and is_flagged[..chosen].has(false))

@@ -1,6 +1,8 @@
 // Steps and readings that the page tests share.
 import test_tabs { BrowserTab, css, role }
 
+pub const face_labels: List<Text> = ["Front", "Back", "Left", "Right", "Top", "Bottom"]
+
 // Types into a field, and confirms it.
 pub fn enter(tab: BrowserTab, label: Str, text: Str) {
   tab.type(label, text)
@@ -31,6 +33,12 @@ pub fn go_to(tab: BrowserTab, step: Str) { tab.click(css("[role=tab] span", text
 
 pub fn choose(tab: BrowserTab, card: Str) { tab.click(css(".choices b", text: card)) }
 
+// Gives one face a thickness of its own, on the Foam step.
+pub fn set_thickness(tab: BrowserTab, face: Str, thickness: Str) {
+  tab.click(css(".face-picker button:nth-child({1 + (face_labels.find(face) else panic("it's no face"))})"))
+  tab.type("Thickness on this face", thickness)
+}
+
 pub fn open_example(tab: BrowserTab, name: Str) {
   tab.click("Start from")
   tab.click(role(:menuitem, name))
@@ -53,4 +61,10 @@ pub fn start_blank(tab: BrowserTab, foam: Str = "Polyethylene 35") {
 pub fn rows(tab: BrowserTab, selector: Str) -> List<Text> {
   cells = tab.texts(css("{selector} tbody :is(td, th)"))
   cells.chunks(tab.count(css("{selector} thead th"))).map(row => row.join(" | "))
+}
+
+// One column of the table of pads, from the front to the bottom.
+pub fn pad_column(tab: BrowserTab, heading: Str) -> List<Text> {
+  at = tab.texts(css(".pad-table thead th")).find(heading) else panic("there's no such column")
+  tab.texts(css(".pad-table tbody tr > :nth-child({at + 1})"))
 }

@@ -48,7 +48,7 @@ pub fn Cushion.load(self) -> F64? {
 // that she entered loads its pads within the range of the foam that she chose.
 spec fn Cushion.protects(self, object: Object, packing: Packing) -> Bool {
   :padded(pads) = @padding else return true
-  rating = foam.rating(packing.foam_for(@face), packing.thickness)
+  rating = foam.rating(packing.foam_for(@face), packing.thickness_for(@face))
   @foam == packing.foam_for(@face)
     and rating.carries(object.grams(), pads.sum(pad => pad.width * pad.height))
     and padding.bears_fully(pads, object.block().outline(@face))
@@ -65,8 +65,8 @@ spec fn Cushion.is_for(self, object: Object, packing: Packing) -> Bool {
     and @need.face == object.block().outline(@face)
     and @need.zones == object.zones.filter(zone => zone.face == @face).map(zone => zone.rect())
     and @need.weight == object.grams()
-    and @need.rating == foam.rating(@foam, packing.thickness)
-    and @need.thickness == packing.thickness.mm
+    and @need.rating == foam.rating(@foam, packing.thickness_for(@face))
+    and @need.thickness == packing.thickness_for(@face).mm
     and match @padding {
       :padded(pads) => @need.is_met_by(pads)
       :flagged(flag) => @need.deserves(flag)
@@ -97,22 +97,26 @@ pub fn cushion(object: Object, packing: Packing, face: Face) -> Cushion {
   claim result.face == face and result.protects(object, packing)
   claim result.is_for(object, packing)
 
-  kind = packing.foam_for(face)
+  (kind, thickness) = (packing.foam_for(face), packing.thickness_for(face))
   need = Need {
     face: object.block().outline(face),
     zones: object.zones_on(face).map(zone => zone.rect()),
     weight: object.grams(),
-    rating: foam.rating(kind, packing.thickness),
-    thickness: packing.thickness.mm,
+    rating: foam.rating(kind, thickness),
+    thickness: thickness.mm,
   }
 
   Cushion { face, foam: kind, need, padding: need.plan() }
 }
 
-// The softest foam with which this face isn't flagged.
+// The softest foam with which this face isn't flagged, at its own thickness.
 pub fn foam_that_works(object: Object, packing: Packing, face: Face) -> Foam? {
   claim every kind: Foam {
-    if cushion(object, Packing { foam: kind, thickness: packing.thickness }, face) returns tried {
+    if cushion(
+      object,
+      Packing { foam: kind, thickness: packing.thickness_for(face) },
+      face,
+    ) returns tried {
       match result {
         none => tried.is_flagged()
         some(found) => Int(kind) > Int(found) or tried.is_flagged() == (kind != found)
@@ -120,8 +124,9 @@ pub fn foam_that_works(object: Object, packing: Packing, face: Face) -> Foam? {
     }
   }
 
+  thickness = packing.thickness_for(face)
   Foam.all.first_where(kind => {
-    not cushion(object, Packing { foam: kind, thickness: packing.thickness }, face).is_flagged()
+    not cushion(object, Packing { foam: kind, thickness }, face).is_flagged()
   })
 }
 
@@ -208,7 +213,7 @@ fn all_parts(object: Object, stack: Stack, packing: Packing, cushions: [Cushion]
   proved require every at, it in cushions { Int(it.face) == at }
   proved require stack.object == object.block() and stack.is_nested(packing)
   proved require every it in cushions {
-    it.protects(object, packing) and it.need.thickness == packing.thickness.mm
+    it.protects(object, packing) and it.need.thickness == packing.thickness_for(it.face).mm
   }
 
   claim every it in cushions { it.is_placed(stack.object, result) }

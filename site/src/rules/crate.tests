@@ -88,6 +88,23 @@ test "the parts never collide, and reach exactly to the outside size" (
   expect reach(blocks.map(it => it.z)) == (outside.z.from, outside.z.to)
 }
 
+test "each pad reaches from the object to the wall of the cavity" (packing: Packing) {
+  crate = crate_for((400, 300, 600), 10, packing)
+  (object, cavity) = (crate.stack.object, crate.stack.pads)
+  for pad in crate.parts.filter(it => it.layer == :pads) {
+    (taken, from, to) = match pad.face {
+      :left => (pad.block.x, cavity.x.from, object.x.from)
+      :right => (pad.block.x, object.x.to, cavity.x.to)
+      :front => (pad.block.y, cavity.y.from, object.y.from)
+      :back => (pad.block.y, object.y.to, cavity.y.to)
+      :bottom => (pad.block.z, cavity.z.from, object.z.from)
+      :top => (pad.block.z, object.z.to, cavity.z.to)
+    }
+
+    expect (taken.from, taken.to) == (from, to)
+  }
+}
+
 fn reach(spans: [block.Span]) -> (Int?, Int?) {
   (spans.map(it => it.from).min(), spans.map(it => it.to).max())
 }
@@ -122,7 +139,8 @@ test "pads that get no warning can hold the object level, and a bare face's neve
 ) {
   var rng = random.new(seed)
   (width, height) = (Length(50 + rng.below(900)), Length(50 + rng.below(900)))
-  most_grams = width * height * foam.rating(packing.foam_for(:front), packing.thickness).high / 9810
+  rating = foam.rating(packing.foam_for(:front), packing.thickness_for(:front))
+  most_grams = width * height * rating.high / 9810
   weight = Kilograms(Hundredths.units(1 + rng.below(min(most_grams / 10, 100_000))))
   var object = Object {
     name: "Box",

@@ -101,11 +101,13 @@ pub fn Object.add_zone(edit self, face: Face, area: Rect) {
   @zones.push(Zone { id, face, name: "", x, y, width, height })
 }
 
-// What goes round the object. `face_foams` has the faces that don't use the main `foam`.
+// What goes round the object. `face_foams` has the faces that don't use the main `foam`, and
+// `face_thicknesses` those that don't use the main `thickness`.
 pub data Packing is Json {
   foam: Foam = :polyester,
   face_foams: Map<Face, Foam> = Map(),
   thickness: Thickness = :mm50,
+  face_thicknesses: Map<Face, Thickness> = Map(),
   inner_box: InnerBox = :foam_board,
   insulation: Insulation = :mm25,
   plywood: Plywood = :mm12,
@@ -124,6 +126,20 @@ pub fn Packing.use_everywhere(edit self, kind: Foam) {
 
   @foam = kind
   @face_foams.clear()
+}
+
+pub fn Packing.thickness_for(self, face: Face) -> Thickness {
+  claim every other, own in @face_thicknesses { other != face or result == own }
+  claim @face_thicknesses.has(face) or result == @thickness
+
+  @face_thicknesses.get(face) else @thickness
+}
+
+pub fn Packing.use_thickness_everywhere(edit self, chosen: Thickness) {
+  claim every face: Face { @thickness_for(face) == chosen }
+
+  @thickness = chosen
+  @face_thicknesses.clear()
 }
 
 // `depth` is the clear length behind the opening, as in a lift or a lorry. None means no limit.

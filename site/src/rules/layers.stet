@@ -1,5 +1,5 @@
 // Builds outward from the object, one layer at a time.
-import ./block { Axis, Block, Span }
+import ./block { Axis, Block, Face, Span }
 import ./design { Object, Packing }
 import ./materials { batten_thickness }
 
@@ -33,9 +33,11 @@ spec fn surrounds(outer: Block, inner: Block, thickness: Int) -> Bool {
     and wraps(outer.z, inner.z, thickness, thickness)
 }
 
-// Each layer starts where the last one ends, and is as thick as was chosen on every side.
+// Each layer starts where the last one ends, and is as thick as was chosen on each side.
 pub spec fn Stack.is_nested(self, packing: Packing) -> Bool {
-  surrounds(@pads, @object, packing.thickness.mm)
+  wraps(@pads.x, @object.x, packing.thickness_for(:left).mm, packing.thickness_for(:right).mm)
+    and wraps(@pads.y, @object.y, packing.thickness_for(:front).mm, packing.thickness_for(:back).mm)
+    and wraps(@pads.z, @object.z, packing.thickness_for(:bottom).mm, packing.thickness_for(:top).mm)
     and surrounds(@inner_box, @pads, packing.inner_box.mm)
     and surrounds(@insulation, @inner_box, packing.insulation.mm)
     and surrounds(@shell, @insulation, packing.plywood.mm)
@@ -48,7 +50,7 @@ pub spec fn Stack.is_nested(self, packing: Packing) -> Bool {
 pub fn added(object: Object, packing: Packing, layer: Layer, axis: Axis) -> Int {
   match layer {
     :object => object.block().length(axis)
-    :pads => 2 * packing.thickness.mm
+    :pads => Face.all.filter(face => face.axis == axis).sum(face => packing.thickness_for(face).mm)
     :inner_box => 2 * packing.inner_box.mm
     :insulation => 2 * packing.insulation.mm
     :shell => 2 * packing.plywood.mm
@@ -63,22 +65,27 @@ pub fn stack(object: Object, packing: Packing) -> Stack {
     result.outside.length(axis) == Layer.all.sum(layer => added(object, packing, layer, axis))
   }
 
-  // That's the object, four layers on each side of it, and then the battens or the skids.
-  spec side =
-    packing.thickness.mm + packing.inner_box.mm + packing.insulation.mm + packing.plywood.mm
-  claim result.outside.length(:width) == object.width + 2 * (side + batten_thickness)
-  claim result.outside.length(:depth) == object.depth + 2 * (side + batten_thickness)
-  claim result.outside.length(:height)
-    == packing.skids.mm + side + object.height + side + batten_thickness
-
   // The object and its pads fill the cavity, so that it's neither squeezed nor loose.
-  claim result.pads.x.length() == object.width + 2 * packing.thickness.mm
-  claim result.pads.y.length() == object.depth + 2 * packing.thickness.mm
-  claim result.pads.z.length() == object.height + 2 * packing.thickness.mm
+  spec cavity_width =
+    packing.thickness_for(:left).mm + object.width + packing.thickness_for(:right).mm
+  spec cavity_depth =
+    packing.thickness_for(:front).mm + object.depth + packing.thickness_for(:back).mm
+  spec cavity_height =
+    packing.thickness_for(:bottom).mm + object.height + packing.thickness_for(:top).mm
+  claim result.pads.x.length() == cavity_width
+  claim result.pads.y.length() == cavity_depth
+  claim result.pads.z.length() == cavity_height
+
+  // The outside is the cavity, three layers on each side of it, and then the battens or the skids.
+  spec side = packing.inner_box.mm + packing.insulation.mm + packing.plywood.mm
+  claim result.outside.length(:width) == cavity_width + 2 * (side + batten_thickness)
+  claim result.outside.length(:depth) == cavity_depth + 2 * (side + batten_thickness)
+  claim result.outside.length(:height)
+    == packing.skids.mm + side + cavity_height + side + batten_thickness
 
   claim result.object == object.block() and result.is_nested(packing)
 
-  pads = object.block().grown(packing.thickness.mm)
+  pads = cavity(object, packing)
   inner_box = pads.grown(packing.inner_box.mm)
   insulation = inner_box.grown(packing.insulation.mm)
   shell = insulation.grown(packing.plywood.mm)
@@ -87,6 +94,19 @@ pub fn stack(object: Object, packing: Packing) -> Stack {
   z = Span { from: shell.z.from - packing.skids.mm, to: shell.z.to + batten_thickness }
   outside = Block { ..shell.grown(batten_thickness), z }
   Stack { object: object.block(), pads, inner_box, insulation, shell, outside }
+}
+
+// The object, and each face's thickness beside it, whether or not that face gets any pads.
+fn cavity(object: Object, packing: Packing) -> Block {
+  Block {
+    x: padded(object.width, packing, :left, :right),
+    y: padded(object.depth, packing, :front, :back),
+    z: padded(object.height, packing, :bottom, :top),
+  }
+}
+
+fn padded(length: Int, packing: Packing, before: Face, after: Face) -> Span {
+  Span { from: -packing.thickness_for(before).mm, to: length + packing.thickness_for(after).mm }
 }
 
 test "each layer is counted on both sides, but for the battens and skids" {

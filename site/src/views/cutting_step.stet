@@ -101,7 +101,7 @@ view PadPlan(cushion: Cushion) {
       <EdgeLabels face={cushion.face} outline={cushion.need.face} fit={fit}/>
     </svg>
     <figcaption>
-      <b>"{cushion.face.label}, {cushion.foam.label}"</b>
+      <b>"{cushion.face.label}, {words.mm(cushion.need.thickness)} of {cushion.foam.label}"</b>
       for at, pad in cushion.pads() key at {
         <span>"{pad.width} × {pad.height} at {pad.x} across, {pad.y} up"</span>
       }

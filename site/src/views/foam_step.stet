@@ -29,7 +29,7 @@ pub view FoamStep() {
     legend="Pad thickness"
     items={Thickness.all}
     chosen={@packing.thickness}
-    on.choose={change(it => it.packing.thickness = value)}
+    on.choose={change(it => it.packing.use_thickness_everywhere(value))}
   >
     view card(thickness) { <b>{words.mm(thickness.mm)}</b> }
   </Choices>
@@ -67,6 +67,17 @@ view FaceFoam(cushion: Cushion) {
     "Foam on this face"
     <select value={cushion.foam} on.change={use_here(value)}>
       for kind in Foam.all { <option value={kind.name}>{kind.label}</option> }
+    </select>
+  </label>
+  <label>
+    "Thickness on this face"
+    <select
+      value={workshop.plan.packing.thickness_for(cushion.face)}
+      on.change={change(it => it.packing.face_thicknesses[cushion.face] = value)}
+    >
+      for thickness in Thickness.all {
+        <option value={thickness.name}>{words.mm(thickness.mm)}</option>
+      }
     </select>
   </label>
   if cushion.is_flagged() {

@@ -1,7 +1,7 @@
 import test_tabs { BrowserTab, css, open_tab }
 import ../helpers {
-  choose, enter, enter_object, go_to, headlines, is_all_clear, open_example, outside_size, rows,
-  start_blank,
+  choose, enter, enter_object, go_to, headlines, is_all_clear, open_example, open_text,
+  outside_size, pad_column, rows, set_thickness, start_blank, tightest_door,
 }
 
 with test_tabs
@@ -16,7 +16,7 @@ test "each face's load is listed, and the curve shows that a full lining is wors
   go_to(tab, "Foam")
   faces = ["Front", "Back", "Left", "Right", "Top", "Bottom"]
   expect rows(tab, ".pad-table")
-    == faces.map(face => "{face} | Polyethylene 35 | 4 | 196 cm² | 5.01 kPa | 2.5–10 kPa")
+    == faces.map(face => "{face} | Polyethylene 35 | 50 mm | 4 | 196 cm² | 5.01 kPa | 2.5–10 kPa")
   expect tab.texts(css(".verdict p")) == [
     "The front rests on 4 pads at 5.01 kPa, and would feel about 50 G.",
     "Lining the whole face would load it at 0.36 kPa, which is too much foam.",
@@ -40,7 +40,8 @@ test "a flagged face is mended by a foam of its own, until one is chosen for all
   tab = open_tab("/")
   enter(tab, "Weight, kg", "110")
   go_to(tab, "Foam")
-  expect rows(tab, ".pad-table")[4] == "Top | Polyethylene 35 | 0 | 0 cm² | Flagged | 2.5–10 kPa"
+  expect rows(tab, ".pad-table")[4]
+    == "Top | Polyethylene 35 | 50 mm | 0 | 0 cm² | Flagged | 2.5–10 kPa"
   tab.click(css(".face-picker .danger"))
   expect tab.has_text(css(".verdict"), "9.18 kPa, which is in range, but would cover")
   tab.click("Use Polyethylene 65 here")
@@ -67,9 +68,7 @@ test "a lining that would buckle isn't just said to be in range" {
     == ["Lining the whole face would load it at 5.36 kPa, which is in range, but would buckle."]
 }
 
-fn pad_counts(tab: BrowserTab) -> List<Text> {
-  tab.texts(css(".pad-table tbody tr > :nth-child(3)"))
-}
+fn pad_counts(tab: BrowserTab) -> List<Text> { pad_column(tab, "Pads") }
 
 test "an object isn't perched on two pads where four would be in range" {
   tab = open_tab("/")
@@ -146,4 +145,87 @@ test "a panel's edges, or a frame, are told to try thinner pads only if those wo
 
   open_example(tab, "Beetle in a glazed case")
   expect flags(tab) == [("Front", true)]
+}
+
+// The clock, with 75 mm on its front, 25 on its left and 100 on its bottom.
+fn open_uneven_clock() -> BrowserTab {
+  tab = open_tab("/")
+  go_to(tab, "Foam")
+  for (face, thickness) in [("Front", "75 mm"), ("Left", "25 mm"), ("Bottom", "100 mm")] {
+    set_thickness(tab, face, thickness)
+  }
+
+  tab
+}
+
+test "the layers, the panels and the doors follow each face's own thickness, which is saved" {
+  tab = open_uneven_clock()
+  tab.click("Save")
+  other = open_tab("/", browser: "colleague")
+  open_text(other, tab.downloads()[0].text())
+  tab.reload()
+  for it in [tab, other] {
+    expect outside_size(it) == "629 × 539 × 999 mm"
+    expect it.texts(css(".cutaway .dimension")) == ["629", "539", "999"]
+    expect tightest_door(it) == ["Store room", "281 mm to spare in width"]
+
+    go_to(it, "Foam")
+    expect pad_column(it, "Thick") == ["75 mm", "50 mm", "25 mm", "50 mm", "50 mm", "100 mm"]
+    expect pad_column(it, "Range")
+      == ["3.2–13", "2.5–10", "1.8–5", "2.5–10", "2.5–10", "4–16"].map(range => "{range} kPa")
+
+    go_to(it, "Crate")
+    expect rows(it, ".layer-table")[1].starts_with("Foam pads | 75 mm | 125 mm | 150 mm |")
+
+    go_to(it, "Cutting list")
+    expect rows(it, ".cutting-table").filter(line => line.starts_with("Inner box")) == [
+      "Inner box | Foam board | front, back | 2 | 790 | 515 | 10",
+      "Inner box | Foam board | left, right | 2 | 790 | 405 | 10",
+      "Inner box | Foam board | top, bottom | 2 | 515 | 425 | 10",
+    ]
+    expect it.texts(css(".pad-plans b"))
+      == ["Front, 75", "Back, 50", "Left, 25", "Right, 50", "Top, 50", "Bottom, 100"].map(
+        start => "{start} mm of Polyethylene 35"
+      )
+  }
+}
+
+test "a face keeps its thickness when a foam is chosen for all, but not when a thickness is" {
+  tab = open_uneven_clock()
+  choose(tab, "Polyester 33")
+  expect outside_size(tab) == "629 × 539 × 999 mm"
+  choose(tab, "50 mm")
+  expect outside_size(tab) == "654 × 514 × 949 mm"
+  tab.click("Undo")
+  expect outside_size(tab) == "629 × 539 × 999 mm"
+  expect tab.value("Thickness on this face") == "mm100"
+}
+
+test "a flag and its advice go by the face's own thickness, which takes room even so" {
+  tab = open_tab("/")
+  open_example(tab, "Beetle in a glazed case")
+  go_to(tab, "Foam")
+  others = rows(tab, ".pad-table")[1..].list()
+  set_thickness(tab, "Front", "75 mm")
+  expect tab.texts(css(".findings p")) == [
+    "Front can't be padded. No clear patch is 75 mm each way, and a narrower pad would buckle. Thinner pads can be smaller.",
+  ]
+  expect outside_size(tab) == "460 × 355 × 400 mm"
+
+  set_thickness(tab, "Front", "25 mm")
+  expect is_all_clear(tab) and rows(tab, ".pad-table")[1..] == others
+  expect outside_size(tab) == "460 × 305 × 400 mm"
+}
+
+test "the foam that's offered for a face is one that works at its own thickness" {
+  tab = open_tab("/")
+  start_blank(tab, foam: "Polyether 22")
+
+  // 40 kg loads a whole face at 2.45 kPa. Polyester 33 takes 3.2 at 50 mm, but only 2 at 25.
+  enter(tab, "Weight, kg", "40")
+  go_to(tab, "Foam")
+  expect tab.is_visible("Use Polyester 33 here")
+  set_thickness(tab, "Front", "25 mm")
+  tab.click("Use Polyethylene 35 here")
+  expect rows(tab, ".pad-table")[0].starts_with("Front | Polyethylene 35 | 25 mm | 4 |")
 }

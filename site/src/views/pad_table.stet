@@ -5,13 +5,14 @@ import ../rules/block { Face }
 import ../rules/crate { Crate, Cushion }
 import ../words
 
-data Row { face: Face, foam: Text, pads: Int, area: Int, load: F64?, range: Text }
+data Row { face: Face, foam: Text, thickness: Int, pads: Int, area: Int, load: F64?, range: Text }
 pub Row is fields.Fields
 
 fn row(cushion: Cushion) -> Row {
   Row {
     face: cushion.face,
     foam: cushion.foam.label,
+    thickness: cushion.need.thickness,
     pads: cushion.pads().size,
     area: cushion.area(),
     load: cushion.load(),
@@ -23,6 +24,7 @@ pub view PadTable(of: Crate) {
   live columns = [
     column("face", "Face"),
     column("foam", "Foam"),
+    column("thickness", "Thick"),
     column("pads", "Pads"),
     column("area", "Area"),
     column("load", "Load"),
@@ -34,6 +36,7 @@ pub view PadTable(of: Crate) {
     view cell(it, field) {
       match field {
         "face" => "{it.face.label}"
+        "thickness" => "{words.mm(it.thickness)}"
         "area" => "{words.square_cm(it.area)}"
         "load" => if it.load is some(pascals) {
           {words.kpa(pascals)}

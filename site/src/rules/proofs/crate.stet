@@ -18,7 +18,7 @@ proof fn pad_is_harmless(
     and of.protects(object, packing)
   require of.padding is :padded(pads)
     and 0 <= at < pads.size
-    and piece.lies_on(stack.object, of.face, pads[at], packing.thickness.mm)
+    and piece.lies_on(stack.object, of.face, pads[at], packing.thickness_for(of.face).mm)
   claim is_harmless(piece, object, stack)
 
   :padded(all) = of.padding else return
