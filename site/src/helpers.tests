@@ -13,6 +13,8 @@ pub fn outside_size(tab: BrowserTab) -> Text { tab.texts(css(".outside dd"))[0] 
 
 pub fn gross_weight(tab: BrowserTab) -> List<Text> { tab.texts(css(".gross dd")) }
 
+pub fn worst_shock(tab: BrowserTab) -> List<Text> { tab.texts(css(".shock dd")) }
+
 pub fn tightest_door(tab: BrowserTab) -> List<Text> { tab.texts(css(".tightest dd")) }
 
 pub fn headlines(tab: BrowserTab) -> List<Text> { tab.texts(css(".findings strong")) }

@@ -1,6 +1,6 @@
 // Works out the whole crate from a design.
 import ./block { Block, Face, Point }
-import ./design { Design, Hundredths, Object, Packing, Zone }
+import ./design { Design, DropHeight, Hundredths, Object, Packing, Zone }
 import ./doors { Passage }
 import ./foam { Foam, Thickness }
 import ./layers { Layer, Stack }
@@ -42,6 +42,13 @@ pub fn Cushion.works_thinner(self) -> Bool {
 // The static load on the pads, in pascals.
 pub fn Cushion.load(self) -> F64? {
   if @is_flagged() { none } else { foam.load(@need.weight, @area()) }
+}
+
+// What the object would feel if it were dropped on this face, in whole G.
+pub fn Cushion.shock(self, drop: DropHeight) -> Int? {
+  claim (result is none) == (@padding is :flagged(_))
+
+  foam.whole_g(foam.from_drop(@need.rating.shock_at(try @load()), drop))
 }
 
 // No pad rests on an area that the registrar marked, and unless the face is flagged, the weight
@@ -132,6 +139,7 @@ pub fn foam_that_works(object: Object, packing: Packing, face: Face) -> Foam? {
 
 pub type Crate {
   pub readonly object: Object,
+  pub readonly drop: DropHeight,
   pub readonly stack: Stack,
   pub readonly cushions: List<Cushion>,
   pub readonly parts: List<Part>,
@@ -159,6 +167,7 @@ pub fn build(plan: Design) -> Crate {
   }
 
   claim result.object == plan.object and result.stack.object == plan.object.block()
+  claim result.drop == plan.route.drop
   claim every it in result.cushions { it.is_for(plan.object, plan.packing) }
   claim every it in result.cushions { it.is_judged_fairly(plan.object) }
 
@@ -202,6 +211,7 @@ pub fn build(plan: Design) -> Crate {
 
   Crate {
     object: plan.object,
+    drop: plan.route.drop,
     stack,
     parts: all_parts(plan.object, stack, plan.packing, cushions),
     cushions,
@@ -261,6 +271,25 @@ pub fn Crate.cushion_on(self, face: Face) -> Cushion {
   claim result.face == face and @cushions.has(result)
 
   @cushions[Int(face)]
+}
+
+// The face that would feel the most, and how much. It isn't known while any face is flagged.
+pub fn Crate.worst_shock(self) -> (Face, Int)? {
+  claim (result is none) == any it in @cushions { it.padding is :flagged(_) }
+  claim if result is some((face, worst)) {
+    @cushions[Int(face)].shock(@drop) == worst and every it in @cushions {
+      it.shock(@drop) is some(felt)
+        and (felt < worst or (felt == worst and Int(it.face) >= Int(face)))
+    }
+  }
+
+  var worst: (Face, Int)? = none
+  for it in @cushions {
+    felt = try it.shock(@drop)
+    if worst is none or (worst is some((_, most)) and felt > most) { worst = (it.face, felt) }
+  }
+
+  worst
 }
 
 // A cubic millimetre weighs a microgram for each kilogram that a cubic metre does.

@@ -13,11 +13,14 @@ pub const min_length = 10
 pub const max_length = 5000
 pub const min_opening = 100
 pub const max_opening = 20_000
+pub const min_drop = 100
+pub const max_drop = 1500
 
 pub type Length = Int where min_length <= it <= max_length
 pub type Offset = Int where 0 <= it <= max_length
 pub type Extent = Int where 1 <= it <= max_length
 pub type Opening = Int where min_opening <= it <= max_opening
+pub type DropHeight = Int where min_drop <= it <= max_drop
 pub type Hundredths = Decimal(2)
 pub type Kilograms = Hundredths where 0.01 <= it <= 1000
 
@@ -155,8 +158,8 @@ pub fn Door.title(self) -> Text {
   if @name.is_blank() { "Door {@id}" } else { @name }
 }
 
-// `trolley` is how far the crate rides above the floor.
-pub data Route is Json { doors: List<Door>, trolley: Offset = 0 }
+// `trolley` is how far the crate rides above the floor, and `drop` is how far it might fall.
+pub data Route is Json { doors: List<Door>, trolley: Offset = 0, drop: DropHeight = 750 }
   where Set.of(doors.map(door => door.id)).size == doors.size
 
 // A new door is the size of an ordinary single one.

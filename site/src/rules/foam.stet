@@ -77,6 +77,13 @@ pub fn Rating.shock_at(self, pascals: F64) -> F64 {
   F64(@shock) * (1.0 + distance * distance / 4.0)
 }
 
+// The shock from a drop of this many millimetres, given the one in the tables. Taking it to be in
+// proportion is a simplification. Dividing last keeps a result of exactly a half exact.
+pub fn from_drop(shock: F64, drop: Int) -> F64 { shock * F64(drop) / 750.0 }
+
+// A shock as it's shown and compared, which is to the nearest G, with a half going up.
+pub fn whole_g(shock: F64) -> Int { shock.round().to_int() else panic("a shock is finite") }
+
 test "ten kilograms need from 98 to 392 square centimetres of firm foam" {
   firm = rating(:polyethylene, :mm50)
   expect firm.least_area(10_000) == 9810
@@ -89,6 +96,16 @@ test "too much foam is as bad as too little" {
   firm = rating(:polyethylene, :mm50)
   shocks = [1250.0, 2500.0, 5000.0, 10_000.0].map(pascals => firm.shock_at(pascals).to_fixed(1))
   expect shocks == ["100.0", "62.5", "50.0", "62.5"]
+}
+
+// At these loads the curve is a whole number of quarters, so the answer can be worked out exactly.
+test "a shock is scaled by the drop before it's rounded, and a half goes up" {
+  it = rating(each(Foam.all), each(Thickness.all))
+  (pascals, quarters) = each((it.best, 4), (it.low, 5), (it.high, 5))
+  for drop in 100..=1500 {
+    expect whole_g(from_drop(it.shock_at(F64(pascals)), drop))
+      == (it.shock * quarters * drop + 1500) / 3000
+  }
 }
 
 test "no load falls between one foam's range and the next" (thickness: Thickness) {

@@ -1,5 +1,6 @@
 // A foam's cushion curve, with the load on one face's pads marked on it.
 import ../rules/crate { Cushion }
+import ../rules/design { DropHeight }
 import ../rules/foam { Rating }
 import ../words
 
@@ -11,7 +12,8 @@ const bottom = 176.0
 // The load axis is logarithmic, and reaches this many times above and below the foam's best load.
 const reach = 16.0
 
-// The shock axis reaches this many times the foam's least shock.
+// The shock axis reaches this many times the foam's least shock. So the drop changes its figures,
+// and not the curve's shape.
 const headroom = 6.0
 
 const ticks = [20, 50, 100, 200, 500, 1000, 2000, 5000, 10_000, 20_000, 50_000, 100_000, 200_000]
@@ -22,6 +24,11 @@ fn x_of(rating: Rating, pascals: F64) -> F64 {
 
 fn y_of(rating: Rating, shock: F64) -> F64 {
   bottom - (bottom - top) * shock / (F64(rating.shock) * headroom)
+}
+
+// Where a shock that's felt from this drop is drawn.
+fn y_of_felt(rating: Rating, drop: DropHeight, felt: Int) -> F64 {
+  y_of(rating, F64(felt) / foam.from_drop(1.0, drop))
 }
 
 fn curve_points(rating: Rating) -> Text {
@@ -37,7 +44,7 @@ fn curve_points(rating: Rating) -> Text {
   points.join(" ")
 }
 
-pub view Curve(cushion: Cushion) {
+pub view Curve(cushion: Cushion, drop: DropHeight) {
   rating = cushion.need.rating
   (low, high) = (x_of(rating, F64(rating.low)), x_of(rating, F64(rating.high)))
 
@@ -51,7 +58,7 @@ pub view Curve(cushion: Cushion) {
     <text class="note" x={(left + low) / 2.0} y="14">"too much foam"</text>
     <text class="note" x={(low + high) / 2.0} y="14">"in range"</text>
     <text class="note" x={(high + right) / 2.0} y="14">"too little foam"</text>
-    <Axes rating={rating}/>
+    <Axes rating={rating} drop={drop}/>
     <polyline points={curve_points(rating)}/>
     <Marker
       class="lined"
@@ -66,7 +73,7 @@ pub view Curve(cushion: Cushion) {
   </svg>
 }
 
-view Axes(rating: Rating) {
+view Axes(rating: Rating, drop: DropHeight) {
   <path class="axis" d="M{left} {top}V{bottom}H{right}"/>
   for pascals in ticks {
     x = x_of(rating, F64(pascals))
@@ -75,11 +82,11 @@ view Axes(rating: Rating) {
     }
   }
   for times in [1, 3, 5] {
-    shock = rating.shock * times
-    <text class="note" x="16" y={y_of(rating, F64(shock)) + 4.0}>"{shock}G"</text>
+    felt = foam.whole_g(foam.from_drop(F64(rating.shock * times), drop))
+    <text class="note felt" x="16" y={y_of_felt(rating, drop, felt) + 4.0}>"{felt}G"</text>
   }
   <text class="note" x={(left + right) / 2.0} y="208">
-    "Load in kPa, against shock from a 75 cm drop"
+    "Load in kPa, against shock from a {words.mm(drop)} drop"
   </text>
 }
 

@@ -1,6 +1,6 @@
 // The choice of foam, and what it does for each face.
 import ../findings
-import ../rules/crate { Cushion }
+import ../rules/crate { Crate, Cushion }
 import ../rules/foam { Foam, Thickness }
 import ../selection
 import ../words
@@ -41,17 +41,19 @@ pub view FoamStep() {
   </hgroup>
   <FacePicker/>
   <div class="halves">
-    <Curve cushion={@cushion}/>
-    <div class="stack verdict"><Verdict cushion={@cushion}/><FaceFoam cushion={@cushion}/></div>
+    <Curve cushion={@cushion} drop={workshop.built.drop}/>
+    <div class="stack verdict">
+      <Verdict cushion={@cushion} of={workshop.built}/><FaceFoam cushion={@cushion}/>
+    </div>
   </div>
   <PadTable of={workshop.built}/>
 }
 
-view Verdict(cushion: Cushion) {
-  if cushion.load() is some(pascals) {
+view Verdict(cushion: Cushion, of: Crate) {
+  if cushion.load() is some(pascals) and cushion.shock(of.drop) is some(felt) {
     <p>
       "The {cushion.face.name} rests on {cushion.pads().size.with_noun("pad", "pads")} at {words.kpa(pascals)}, "
-      "and would feel about {cushion.need.rating.shock_at(pascals).to_fixed(0)} G."
+      "and would feel about {felt} G."
     </p>
   }
   if findings.about_pads(cushion) is some(finding) {

@@ -1,7 +1,7 @@
 import test_tabs { BrowserTab, css, open_tab }
 import ../helpers {
   choose, enter, enter_object, go_to, headlines, is_all_clear, open_example, open_text,
-  outside_size, pad_column, rows, set_thickness, start_blank, tightest_door,
+  outside_size, pad_column, rows, set_thickness, start_blank, tightest_door, worst_shock,
 }
 
 with test_tabs
@@ -15,8 +15,9 @@ test "each face's load is listed, and the curve shows that a full lining is wors
   enter(tab, "Weight, kg", "10")
   go_to(tab, "Foam")
   faces = ["Front", "Back", "Left", "Right", "Top", "Bottom"]
-  expect rows(tab, ".pad-table")
-    == faces.map(face => "{face} | Polyethylene 35 | 50 mm | 4 | 196 cm² | 5.01 kPa | 2.5–10 kPa")
+  expect rows(tab, ".pad-table") == faces.map(
+    face => "{face} | Polyethylene 35 | 50 mm | 4 | 196 cm² | 5.01 kPa | 2.5–10 kPa | 50 G"
+  )
   expect tab.texts(css(".verdict p")) == [
     "The front rests on 4 pads at 5.01 kPa, and would feel about 50 G.",
     "Lining the whole face would load it at 0.36 kPa, which is too much foam.",
@@ -41,7 +42,7 @@ test "a flagged face is mended by a foam of its own, until one is chosen for all
   enter(tab, "Weight, kg", "110")
   go_to(tab, "Foam")
   expect rows(tab, ".pad-table")[4]
-    == "Top | Polyethylene 35 | 50 mm | 0 | 0 cm² | Flagged | 2.5–10 kPa"
+    == "Top | Polyethylene 35 | 50 mm | 0 | 0 cm² | Flagged | 2.5–10 kPa | –"
   tab.click(css(".face-picker .danger"))
   expect tab.has_text(css(".verdict"), "9.18 kPa, which is in range, but would cover")
   tab.click("Use Polyethylene 65 here")
@@ -173,6 +174,8 @@ test "the layers, the panels and the doors follow each face's own thickness, whi
     expect pad_column(it, "Thick") == ["75 mm", "50 mm", "25 mm", "50 mm", "50 mm", "100 mm"]
     expect pad_column(it, "Range")
       == ["3.2–13", "2.5–10", "1.8–5", "2.5–10", "2.5–10", "4–16"].map(range => "{range} kPa")
+    expect pad_column(it, "Shock") == ["35 G", "50 G", "90 G", "50 G", "50 G", "27 G"]
+    expect worst_shock(it) == ["90 G", "on the left"]
 
     go_to(it, "Crate")
     expect rows(it, ".layer-table")[1].starts_with("Foam pads | 75 mm | 125 mm | 150 mm |")

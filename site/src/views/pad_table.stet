@@ -5,10 +5,10 @@ import ../rules/block { Face }
 import ../rules/crate { Crate, Cushion }
 import ../words
 
-data Row { face: Face, foam: Text, thickness: Int, pads: Int, area: Int, load: F64?, range: Text }
+data Row { face: Face, foam: Text, thickness: Int, pads: Int, area: Int, load: F64?, range: Text, shock: Int? }
 pub Row is fields.Fields
 
-fn row(cushion: Cushion) -> Row {
+fn row(cushion: Cushion, of: Crate) -> Row {
   Row {
     face: cushion.face,
     foam: cushion.foam.label,
@@ -17,6 +17,7 @@ fn row(cushion: Cushion) -> Row {
     area: cushion.area(),
     load: cushion.load(),
     range: words.range(cushion.need.rating),
+    shock: cushion.shock(of.drop),
   }
 }
 
@@ -29,8 +30,9 @@ pub view PadTable(of: Crate) {
     column("area", "Area"),
     column("load", "Load"),
     column("range", "Range", sortable: false, numeric: true),
+    column("shock", "Shock"),
   ]
-  live table = data_table.table(of.cushions.map(row), it => it.face.name, @columns)
+  live table = data_table.table(of.cushions.map(it => row(it, of)), it => it.face.name, @columns)
 
   <data_table.Table table={@table} label="Pads on each face" class="pad-table">
     view cell(it, field) {
@@ -43,6 +45,7 @@ pub view PadTable(of: Crate) {
         } else {
           <b class="danger">"Flagged"</b>
         }
+        "shock" => if it.shock is some(felt) { "{felt} G" } else { "–" }
         else => "{@table.cell_text(it, field)}"
       }
     }

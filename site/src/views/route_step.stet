@@ -1,7 +1,7 @@
 // The doors that the crate has to pass.
 import icons { Icon }
 import extra/sortable { Sortable }
-import ../rules/design { Door, max_length, max_opening, min_opening }
+import ../rules/design { Door, max_drop, max_length, max_opening, min_drop, min_opening }
 import ../workshop
 import ./doorway { Doorways }
 
@@ -46,6 +46,16 @@ pub view RouteStep() {
         max={max_length}
         value={@route.trolley}
         on.change={workshop.change(it => it.route.trolley = value)}
+      />
+    </label>
+    <label class="beside">
+      "Drop height, mm"
+      <input
+        type="number"
+        min={min_drop}
+        max={max_drop}
+        value={@route.drop}
+        on.change={workshop.change(it => it.route.drop = value)}
       />
     </label>
   </div>

@@ -18,6 +18,16 @@ pub view Figures(of: Crate) {
       <dd>{words.kg(of.gross_weight())}</dd>
       <dd>"{words.kg(of.gross_weight() - of.object.weight)} empty"</dd>
     </div>
+    <div class="shock">
+      <dt>"Worst shock"</dt>
+      if of.worst_shock() is some((face, felt)) {
+        <dd>"{felt} G"</dd>
+        <dd>"on the {face.name}"</dd>
+      } else {
+        <dd>"Not known"</dd>
+        <dd>"A face is flagged"</dd>
+      }
+    </div>
     <div class="tightest">
       <dt>"Tightest doorway"</dt>
       if doors.tightest(of.passages) is some(passage) {
