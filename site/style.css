@@ -42,7 +42,7 @@
 /* The cutaway */
 
 .cutaway { margin: 0 }
-.cutaway > svg { display: block; width: 100%; max-height: 56vh; cursor: grab; touch-action: pan-y; user-select: none }
+.cutaway > svg { display: block; width: 100%; max-height: 46vh; cursor: grab; touch-action: pan-y; user-select: none }
 .facet { fill: color-mix(in srgb, var(--paint), #2a1c10 var(--shade, 0%)); stroke: color-mix(in srgb, var(--paint), #2a1c10 55%); stroke-width: 0.7; stroke-linejoin: round }
 .shade-depth { --shade: 10% }
 .shade-width { --shade: 24% }
@@ -59,7 +59,7 @@ svg .paint-zone { fill: url(#hatching); stroke: var(--untouchable); stroke-width
 .result { display: grid; gap: 0.75rem }
 .result h2 { display: flex; gap: 1rem; align-items: center; justify-content: space-between; font-size: 1.5rem; font-style: italic; font-weight: 400; overflow-wrap: anywhere }
 .stencil { padding: 0.2rem 0.5rem; border: 2px solid; color: var(--untouchable); font: 700 0.75rem var(--font-sans); letter-spacing: 0.08em; text-transform: uppercase; white-space: nowrap }
-.figures { display: flex; flex-wrap: wrap; gap: 0.75rem 1.5rem; justify-content: space-between; margin: 0; padding-top: 0.75rem; border-top: 1px solid var(--rule) }
+.figures { display: grid; grid-template-columns: auto auto; gap: 0.75rem 1.5rem; margin: 0; padding-top: 0.75rem; border-top: 1px solid var(--rule) }
 .figures dt { color: var(--muted-foreground); font-size: 0.72rem; font-weight: 600; letter-spacing: 0.06em; text-transform: uppercase }
 .figures dd { margin: 0; font-size: 0.82rem; overflow-wrap: anywhere }
 .figures dt + dd { font: 700 1.35rem/1.35 var(--font-heading); font-variant-numeric: lining-nums }
@@ -78,6 +78,8 @@ svg .paint-zone { fill: url(#hatching); stroke: var(--untouchable); stroke-width
 .bench input:invalid { border-color: var(--untouchable); outline-color: var(--untouchable); background: #fdf0ec }
 .fields .triple { grid-column: span 3 }
 .fields :is(input, select) { width: 100%; min-width: 0 }
+.fragility { display: flex; flex-wrap: wrap; gap: 0.4rem 0.75rem; align-items: center }
+.fragility small { flex: 1 1 16rem }
 .bench [role="tablist"] { padding: 0.35rem 1.25rem 0 }
 .bench [role="tab"] { padding-block: 0.75rem; font-size: 1rem }
 .bench [role="tab"] small { color: var(--muted-foreground); font: italic 1.1rem var(--font-heading) }
@@ -121,6 +123,8 @@ svg .paint-zone { fill: url(#hatching); stroke: var(--untouchable); stroke-width
 .curve polyline { fill: none; stroke: var(--ink); stroke-width: 2 }
 .curve .chosen { fill: var(--good) }
 .curve .lined { fill: var(--caution) }
+.curve .limit { fill: var(--untouchable); text-anchor: end }
+.curve .limit line { stroke: var(--untouchable); stroke-width: 1.2; stroke-dasharray: 5 3 }
 .curve g { stroke: white; stroke-width: 3; paint-order: stroke; font-size: 12px; font-weight: 700; text-anchor: middle }
 .verdict { --gap: 0.6rem }
 
@@ -160,6 +164,8 @@ svg .paint-zone { fill: url(#hatching); stroke: var(--untouchable); stroke-width
 
 @media screen and (width >= 62rem) {
   .result { position: sticky; top: 1rem }
+  .bench .pad-table :is(td, th):not(:first-child) { padding-inline-start: 0; white-space: normal }
+  .bench .pad-table :is(td, th):not(:last-child) { padding-inline-end: 0.5rem }
 }
 
 @media (width < 62rem) {

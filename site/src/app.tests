@@ -29,8 +29,9 @@ test "a closed crate has six whole panels, and an open one a notched lid" {
 
 test "the figures follow the object" {
   tab = open_tab("/")
-  expect tab.texts(css(".findings p"))
-    == ["All six faces are padded within range, and it passes every door upright."]
+  expect tab.texts(css(".findings p")) == [
+    "All six faces are padded within range, and it passes every door upright. No face would feel more than the 60 G that it can take.",
+  ]
   enter_worked_example(tab)
   expect outside_size(tab) == "634 × 534 × 909 mm"
   expect gross_weight(tab) == ["41.94 kg", "31.94 kg empty"]
@@ -83,8 +84,10 @@ test "the faces that are too small for a heavy object are flagged" {
 
 test "a face that's only just short of room says by how much" {
   tab = open_tab("/")
+
+  // The top is still padded, at the very end of its range, where the curve is a quarter above 50 G.
   enter(tab, "Weight, kg", "103.56")
-  expect headlines(tab).is_empty()
+  expect headlines(tab) == ["Top would feel 62 G."]
 
   // 103,570 g × 9,810 ÷ 10,000 Pa is 101,602.2.
   enter(tab, "Weight, kg", "103.57")

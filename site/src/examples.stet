@@ -10,6 +10,7 @@ pub const clock = Design {
     depth: 280,
     height: 640,
     weight: 14,
+    fragility: 60,
     keeps_upright: true,
     sketch: :clock,
     zones: [

@@ -21,10 +21,18 @@ spec fn is_spread(cushion: Cushion) -> Bool {
   cushion.padding is :padded(pads) and stance.spans_a_quarter(cushion.need.face, pads)
 }
 
-// Every face is padded and steady, every door is passed upright with room for hands, and every
-// untouchable area is on its face.
+spec fn feels_too_much(cushion: Cushion, of: Crate) -> Bool {
+  cushion.shock(of.drop) is some(felt) and of.object.fragility is some(limit) and felt > limit
+}
+
+spec fn is_in_danger(cushion: Cushion, of: Crate) -> Bool {
+  cushion.padding is :flagged(_) or feels_too_much(cushion, of)
+}
+
+// Every face is padded, steady and within any fragility, every door is passed upright with room for
+// hands, and every untouchable area is on its face.
 spec fn is_all_clear(of: Crate) -> Bool {
-  (every it in of.cushions { is_steady(it) })
+  (every it in of.cushions { is_steady(it) and not feels_too_much(it, of) })
     and (every it in of.passages { it.pose.up == :height and it.spare() >= 50 })
     and every it in of.object.zones { of.object.block().outline(it.face).contains(it.rect()) }
 }
@@ -34,10 +42,11 @@ spec fn dangers(found: [Finding], subject: Subject) -> Int {
 }
 
 pub fn about(of: Crate) -> List<Finding> {
-  // Each flagged face gives a danger, and so does each blocked door. Nothing else does.
+  // Each face that's flagged or over the fragility gives one danger, and so does each blocked door.
+  // Nothing else does.
   claim every face: Face {
     dangers(result, :pads(face))
-      == of.cushions.count(it => it.face == face and it.padding is :flagged(_))
+      == of.cushions.count(it => it.face == face and is_in_danger(it, of))
   }
 
   claim dangers(result, :route) == of.passages.count(it => not it.fits())
@@ -54,12 +63,12 @@ pub fn about(of: Crate) -> List<Finding> {
     result[at - 1].severity == :danger or result[at].severity == :warning
   }
 
-  on_pads = of.cushions.filter_map(about_pads)
+  on_pads = of.cushions.flat_map(cushion => about_face(cushion, of))
   on_doors = of.passages.filter_map(passage => about_door(passage, of.object.keeps_upright))
   on_zones = of.object.zones.filter_map(zone => about_zone(zone, of.object))
   prove every face: Face {
     dangers(on_pads, :pads(face))
-      == of.cushions.count(it => it.face == face and it.padding is :flagged(_))
+      == of.cushions.count(it => it.face == face and is_in_danger(it, of))
   }
 
   prove dangers(on_doors, :route) == of.passages.count(it => not it.fits())
@@ -82,8 +91,8 @@ spec fn has_floor_for(door: Door, across: Int, along: Int) -> Bool {
 }
 
 // What the registrar takes from the all-clear, in terms of what she entered. The object rests on
-// pads that span a quarter of each face, and the crate stands on its trolley through every door on
-// the route.
+// pads that span a quarter of each face, her drop gives no face more than the object can take, and
+// the crate stands on its trolley through every door on the route.
 pub proof fn all_clear_is_true(plan: Design) {
   claim if crate.build(plan) returns built and about(built) returns found and found.is_empty() {
     outside = built.stack.outside
@@ -91,6 +100,8 @@ pub proof fn all_clear_is_true(plan: Design) {
     (every face: Face {
       built.cushions[Int(face)].padding is :padded(pads)
         and stance.spans_a_quarter(plan.object.block().outline(face), pads)
+        and built.cushions[Int(face)].shock(plan.route.drop) is some(felt)
+        and if plan.object.fragility is some(limit) { felt <= limit }
     })
       and every door in plan.route.doors {
         (has_floor_for(door, width, depth) or has_floor_for(door, depth, width))
@@ -99,7 +110,32 @@ pub proof fn all_clear_is_true(plan: Design) {
   }
 }
 
-pub fn about_pads(cushion: Cushion) -> Finding? {
+// Too much shock comes first, and doesn't hide a warning about the pads.
+pub fn about_face(cushion: Cushion, of: Crate) -> List<Finding> {
+  claim result.is_empty() == (is_steady(cushion) and not feels_too_much(cushion, of))
+  claim not result.is_empty() or is_spread(cushion)
+  claim every subject: Subject {
+    dangers(result, subject)
+      == if subject == :pads(cushion.face) and is_in_danger(cushion, of) { 1 } else { 0 }
+  }
+
+  [about_shock(cushion, of), about_pads(cushion)].filter_map(it => it)
+}
+
+fn about_shock(cushion: Cushion, of: Crate) -> Finding? {
+  claim (result is none) == not feels_too_much(cushion, of)
+  claim if result is some(it) { it.subject == :pads(cushion.face) and it.severity == :danger }
+
+  if not of.is_over_fragility(cushion) { return none }
+  Finding {
+    severity: :danger,
+    subject: :pads(cushion.face),
+    headline: "{cushion.face.label} would feel {try cushion.shock(of.drop)} G.",
+    detail: "The object can take only {try of.object.fragility} G.",
+  }
+}
+
+fn about_pads(cushion: Cushion) -> Finding? {
   claim (result is none) == is_steady(cushion)
   claim result is not none or is_spread(cushion)
   claim if result is some(it) {

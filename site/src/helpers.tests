@@ -21,6 +21,8 @@ pub fn headlines(tab: BrowserTab) -> List<Text> { tab.texts(css(".findings stron
 
 pub fn is_all_clear(tab: BrowserTab) -> Bool { tab.count(css(".findings .is-sound")) == 1 }
 
+pub fn dangers(tab: BrowserTab) -> List<Text> { tab.texts(css(".findings .is-danger p")) }
+
 pub fn enter_object(tab: BrowserTab, width: Int, depth: Int, height: Int, weight: Str) {
   enter(tab, "Width, mm", "{width}")
   enter(tab, "Depth, mm", "{depth}")
@@ -34,6 +36,27 @@ pub fn enter_worked_example(tab: BrowserTab) { enter_object(tab, 400, 300, 600, 
 pub fn go_to(tab: BrowserTab, step: Str) { tab.click(css("[role=tab] span", text: step)) }
 
 pub fn choose(tab: BrowserTab, card: Str) { tab.click(css(".choices b", text: card)) }
+
+// Each of these ends on the Foam step.
+pub fn set_fragility(tab: BrowserTab, fragility: Str) {
+  go_to(tab, "Object")
+  enter(tab, "Fragility, G", fragility)
+  go_to(tab, "Foam")
+}
+
+pub fn set_drop(tab: BrowserTab, drop: Str) {
+  go_to(tab, "Route")
+  enter(tab, "Drop height, mm", drop)
+  go_to(tab, "Foam")
+}
+
+// Twelve kilograms of glass, on 25 mm of Polyethylene 65.
+pub fn start_glass(tab: BrowserTab) {
+  start_blank(tab, foam: "Polyethylene 65")
+  enter_object(tab, 300, 300, 400, "12")
+  go_to(tab, "Foam")
+  choose(tab, "25 mm")
+}
 
 // Gives one face a thickness of its own, on the Foam step.
 pub fn set_thickness(tab: BrowserTab, face: Str, thickness: Str) {

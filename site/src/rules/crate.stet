@@ -273,6 +273,11 @@ pub fn Crate.cushion_on(self, face: Face) -> Cushion {
   @cushions[Int(face)]
 }
 
+// A flagged face has no shock, so it's never over.
+pub fn Crate.is_over_fragility(self, on: Cushion) -> Bool {
+  on.shock(@drop) is some(felt) and not @object.can_take(felt)
+}
+
 // The face that would feel the most, and how much. It isn't known while any face is flagged.
 pub fn Crate.worst_shock(self) -> (Face, Int)? {
   claim (result is none) == any it in @cushions { it.padding is :flagged(_) }

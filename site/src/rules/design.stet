@@ -16,11 +16,16 @@ pub const max_opening = 20_000
 pub const min_drop = 100
 pub const max_drop = 1500
 
+// The limits on a fragility, in G.
+pub const min_fragility = 10
+pub const max_fragility = 200
+
 pub type Length = Int where min_length <= it <= max_length
 pub type Offset = Int where 0 <= it <= max_length
 pub type Extent = Int where 1 <= it <= max_length
 pub type Opening = Int where min_opening <= it <= max_opening
 pub type DropHeight = Int where min_drop <= it <= max_drop
+pub type Fragility = Int where min_fragility <= it <= max_fragility
 pub type Hundredths = Decimal(2)
 pub type Kilograms = Hundredths where 0.01 <= it <= 1000
 
@@ -55,13 +60,15 @@ pub fn Zone.title(self) -> Text {
 // The picture on the object's front, which changes no figure.
 pub type Sketch = plain | clock | painting | relief | beetle
 
-// The object is taken to be a block, with its centre of gravity in the middle.
+// The object is taken to be a block, with its centre of gravity in the middle. `fragility` is the
+// most shock that it can take. With none, shock isn't checked.
 pub data Object is Json {
   name: Text,
   width: Length,
   depth: Length,
   height: Length,
   weight: Kilograms,
+  fragility: Fragility? = none,
   keeps_upright: Bool,
   sketch: Sketch = :plain,
   zones: List<Zone>,
@@ -85,6 +92,13 @@ pub fn Object.grams(self) -> Grams {
   claim result * kilogram.units == 1000 * @weight.units
 
   @weight.units * 10
+}
+
+pub fn Object.can_take(self, shock: Int) -> Bool {
+  claim result == if @fragility is some(limit) { shock <= limit }
+
+  limit = @fragility else return true
+  shock <= limit
 }
 
 pub fn Object.zones_on(self, face: Face) -> List<Zone> { @zones.filter(zone => zone.face == face) }

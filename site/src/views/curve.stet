@@ -1,6 +1,6 @@
 // A foam's cushion curve, with the load on one face's pads marked on it.
 import ../rules/crate { Cushion }
-import ../rules/design { DropHeight }
+import ../rules/design { DropHeight, Fragility }
 import ../rules/foam { Rating }
 import ../words
 
@@ -44,7 +44,7 @@ fn curve_points(rating: Rating) -> Text {
   points.join(" ")
 }
 
-pub view Curve(cushion: Cushion, drop: DropHeight) {
+pub view Curve(cushion: Cushion, drop: DropHeight, fragility: Fragility?) {
   rating = cushion.need.rating
   (low, high) = (x_of(rating, F64(rating.low)), x_of(rating, F64(rating.high)))
 
@@ -60,6 +60,7 @@ pub view Curve(cushion: Cushion, drop: DropHeight) {
     <text class="note" x={(high + right) / 2.0} y="14">"too little foam"</text>
     <Axes rating={rating} drop={drop}/>
     <polyline points={curve_points(rating)}/>
+    if fragility is some(limit) { <Limit rating={rating} drop={drop} limit={limit}/> }
     <Marker
       class="lined"
       rating={rating}
@@ -88,6 +89,19 @@ view Axes(rating: Rating, drop: DropHeight) {
   <text class="note" x={(left + right) / 2.0} y="208">
     "Load in kPa, against shock from a {words.mm(drop)} drop"
   </text>
+}
+
+// A fragility that's off the chart is marked at its top.
+view Limit(rating: Rating, drop: DropHeight, limit: Fragility) {
+  exact = y_of_felt(rating, drop, limit)
+  y = max(exact, top)
+  <g class="limit">
+    <line x1={left} y1={y} x2={right} y2={y}/>
+    <text x={right} y={if y < top + 18.0 { y + 13.0 } else { y - 5.0 }}>
+      "Can take {limit} G"
+      if exact < top { ", off the chart" }
+    </text>
+  </g>
 }
 
 // A load that's off the chart is marked at its edge.

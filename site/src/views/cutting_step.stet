@@ -59,7 +59,7 @@ pub view CuttingStep() {
     </p>
   </hgroup>
   <div class="pad-plans">
-    for cushion in @built.cushions { <PadPlan cushion={cushion}/> }
+    for cushion in @built.cushions { <PadPlan cushion={cushion} of={@built}/> }
   </div>
 }
 
@@ -92,7 +92,7 @@ view CuttingTable(of: Crate) {
   </data_table.Table>
 }
 
-view PadPlan(cushion: Cushion) {
+view PadPlan(cushion: Cushion, of: Crate) {
   fit = Frame(cushion.need.face, 200.0, 170.0, 20.0)
 
   <figure>
@@ -106,6 +106,7 @@ view PadPlan(cushion: Cushion) {
         <span>"{pad.width} × {pad.height} at {pad.x} across, {pad.y} up"</span>
       }
       if cushion.is_flagged() { <span class="danger">"Flagged, with no pads"</span> }
+      if of.is_over_fragility(cushion) { <span class="danger">"Too much shock"</span> }
     </figcaption>
   </figure>
 }

@@ -20,6 +20,7 @@ pub view FaceMap(cushion: Cushion, fit: Frame) {
 pub view FacePicker() {
   <div class="face-picker" role="group" aria-label="Face">
     for cushion in workshop.built.cushions {
+      is_over = workshop.built.is_over_fragility(cushion)
       <button
         class="plain"
         aria-pressed={selection.face == cushion.face}
@@ -28,10 +29,12 @@ pub view FacePicker() {
         <svg class="thumbnail" viewBox="0 0 90 56" aria-hidden="true">
           <FaceMap cushion={cushion} fit={Frame(cushion.need.face, 90.0, 56.0, 2.0)}/>
         </svg>
-        <span class.danger={cushion.is_flagged()}>
+        <span class.danger={cushion.is_flagged() or is_over}>
           {cushion.face.label}
           if cushion.is_flagged() {
             <Icon name={icons.flag}/><span class="sr-only">", flagged"</span>
+          } else if is_over {
+            <Icon name={icons.flag}/><span class="sr-only">", too much shock"</span>
           }
         </span>
       </button>

@@ -41,7 +41,11 @@ pub view FoamStep() {
   </hgroup>
   <FacePicker/>
   <div class="halves">
-    <Curve cushion={@cushion} drop={workshop.built.drop}/>
+    <Curve
+      cushion={@cushion}
+      drop={workshop.built.drop}
+      fragility={workshop.plan.object.fragility}
+    />
     <div class="stack verdict">
       <Verdict cushion={@cushion} of={workshop.built}/><FaceFoam cushion={@cushion}/>
     </div>
@@ -56,7 +60,7 @@ view Verdict(cushion: Cushion, of: Crate) {
       "and would feel about {felt} G."
     </p>
   }
-  if findings.about_pads(cushion) is some(finding) {
+  for at, finding in findings.about_face(cushion, of) key at {
     <p class={finding.severity.name}><strong>{finding.headline}</strong>" {finding.detail}"</p>
   }
   <p class="muted">{words.if_lined(cushion.need)}</p>

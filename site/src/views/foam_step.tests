@@ -1,7 +1,8 @@
 import test_tabs { BrowserTab, css, open_tab }
 import ../helpers {
   choose, enter, enter_object, go_to, headlines, is_all_clear, open_example, open_text,
-  outside_size, pad_column, rows, set_thickness, start_blank, tightest_door, worst_shock,
+  outside_size, pad_column, rows, set_drop, set_fragility, set_thickness, start_blank,
+  tightest_door, worst_shock,
 }
 
 with test_tabs
@@ -176,6 +177,7 @@ test "the layers, the panels and the doors follow each face's own thickness, whi
       == ["3.2–13", "2.5–10", "1.8–5", "2.5–10", "2.5–10", "4–16"].map(range => "{range} kPa")
     expect pad_column(it, "Shock") == ["35 G", "50 G", "90 G", "50 G", "50 G", "27 G"]
     expect worst_shock(it) == ["90 G", "on the left"]
+    expect headlines(it) == ["Left would feel 90 G."]
 
     go_to(it, "Crate")
     expect rows(it, ".layer-table")[1].starts_with("Foam pads | 75 mm | 125 mm | 150 mm |")
@@ -231,4 +233,24 @@ test "the foam that's offered for a face is one that works at its own thickness"
   set_thickness(tab, "Front", "25 mm")
   tab.click("Use Polyethylene 35 here")
   expect rows(tab, ".pad-table")[0].starts_with("Front | Polyethylene 35 | 25 mm | 4 |")
+}
+
+test "the curve marks the fragility, on the scale of the drop" {
+  tab = open_tab("/")
+  go_to(tab, "Foam")
+
+  // The chart is 154 high, from 176 up, and its top is at six times the pads' 50 G.
+  expect tab.texts(css(".curve .limit")) == ["Can take 60 G"]
+  expect position(tab, ".limit line", "y1").to_fixed(1) == "145.2"
+
+  // From 900 mm, the pads feel just what the clock can take.
+  set_drop(tab, "900")
+  expect position(tab, ".limit line", "y1").to_fixed(1) == "150.3"
+  expect position(tab, ".chosen circle", "cy").to_fixed(1) == "150.3"
+
+  set_drop(tab, "100")
+  expect tab.texts(css(".curve .limit")) == ["Can take 60 G, off the chart"]
+  expect position(tab, ".limit line", "y1") == 22.0
+  set_fragility(tab, "")
+  expect tab.count(css(".curve .limit")) == 0
 }

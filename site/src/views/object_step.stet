@@ -1,5 +1,5 @@
 // The object's size and weight.
-import ../rules/design { Sketch, max_length, min_length }
+import ../rules/design { Sketch, max_fragility, max_length, min_fragility, min_length }
 import ../workshop { change }
 import ./zones { Zones }
 
@@ -67,6 +67,23 @@ pub view ObjectStep() {
         on.change={change(it => it.object.weight = value)}
       />
     </label>
+  </div>
+  <div class="fragility">
+    <label class="beside">
+      "Fragility, G"
+      <input
+        type="number"
+        placeholder="None"
+        aria-describedby="fragility-samples"
+        min={min_fragility}
+        max={max_fragility}
+        value={@object.fragility}
+        on.change={change(it => it.object.fragility = value)}
+      />
+    </label>
+    <small id="fragility-samples" class="muted">
+      "The most shock that it can take. Sample figures: 25 for very fragile, 50 for fragile, 85 for sturdy."
+    </small>
   </div>
   <label>
     <input

@@ -45,7 +45,7 @@ pub view PadTable(of: Crate) {
         } else {
           <b class="danger">"Flagged"</b>
         }
-        "shock" => if it.shock is some(felt) { "{felt} G" } else { "–" }
+        "shock" => if it.shock is some(felt) { <span class.danger={not of.object.can_take(felt)}>"{felt} G"</span> } else { "–" }
         else => "{@table.cell_text(it, field)}"
       }
     }

@@ -90,7 +90,9 @@ test "doors can be moved, all removed, and added" {
 
   for name in names { tab.click("Remove {name}") }
   expect tightest_door(tab) == ["None yet", "The route has no doors"]
-  expect tab.texts(css(".findings p")) == ["All six faces are padded within range."]
+  expect tab.texts(css(".findings p")) == [
+    "All six faces are padded within range. No face would feel more than the 60 G that it can take.",
+  ]
 
   tab.click("Add a door")
   enter(tab, "Name of Door 1", "Crypt")

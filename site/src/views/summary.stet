@@ -22,7 +22,7 @@ pub view Figures(of: Crate) {
       <dt>"Worst shock"</dt>
       if of.worst_shock() is some((face, felt)) {
         <dd>"{felt} G"</dd>
-        <dd>"on the {face.name}"</dd>
+        <dd class.danger={not of.object.can_take(felt)}>"on the {face.name}"</dd>
       } else {
         <dd>"Not known"</dd>
         <dd>"A face is flagged"</dd>
@@ -67,6 +67,11 @@ pub view Findings(of: Crate) {
         <p>
           "All six faces are padded within range"
           if of.passages.is_empty() { "." } else { ", and it passes every door upright." }
+          if of.object.fragility is some(limit) {
+            " No face would feel more than the {limit} G that it can take."
+          } else {
+            " Shock isn't checked, since no fragility is given."
+          }
         </p>
       </li>
     }
