@@ -78,8 +78,8 @@ svg .paint-zone { fill: url(#hatching); stroke: var(--untouchable); stroke-width
 .bench input:invalid { border-color: var(--untouchable); outline-color: var(--untouchable); background: #fdf0ec }
 .fields .triple { grid-column: span 3 }
 .fields :is(input, select) { width: 100%; min-width: 0 }
-.fragility { display: flex; flex-wrap: wrap; gap: 0.4rem 0.75rem; align-items: center }
-.fragility small { flex: 1 1 16rem }
+.explained { display: flex; flex-wrap: wrap; gap: 0.4rem 0.75rem; align-items: center }
+.explained > :last-child { flex: 1 1 16rem; margin: 0 }
 .bench [role="tablist"] { padding: 0.35rem 1.25rem 0 }
 .bench [role="tab"] { padding-block: 0.75rem; font-size: 1rem }
 .bench [role="tab"] small { color: var(--muted-foreground); font: italic 1.1rem var(--font-heading) }

@@ -60,7 +60,9 @@ pub fn start_glass(tab: BrowserTab) {
 
 // Gives one face a thickness of its own, on the Foam step.
 pub fn set_thickness(tab: BrowserTab, face: Str, thickness: Str) {
-  tab.click(css(".face-picker button:nth-child({1 + (face_labels.find(face) else panic("it's no face"))})"))
+  tab.click(
+    css(".face-picker button:nth-child({1 + (face_labels.find(face) else panic("it's no face"))})")
+  )
   tab.type("Thickness on this face", thickness)
 }
 

@@ -1,6 +1,6 @@
 // How figures and findings are put into words.
 import ./rules/block { Axis, Block, Face }
-import ./rules/crate { Cushion }
+import ./rules/crate { Crate, Cushion }
 import ./rules/design { Hundredths }
 import ./rules/doors { Passage }
 import ./rules/foam { Rating }
@@ -100,6 +100,13 @@ pub fn if_lined(need: Need) -> Text {
 
   load = foam.load(need.weight, need.face.area())
   "Lining the whole face would load it at {kpa(load)}, which is {verdict}."
+}
+
+// What Choose for me came to. A flagged face isn't within the fragility, since it has no pads.
+pub fn outcome(of: Crate, limit: Int) -> Text {
+  missed = of.cushions.filter(it => it.is_flagged() or of.is_over_fragility(it)).map(it => it.face)
+  if missed.is_empty() { return "Every face is now within {limit} G." }
+  "Couldn't bring these faces within {limit} G: {missed.map(face => face.name).join(", ")}."
 }
 
 expect kg(1204.05) == "1,204.05 kg"

@@ -95,6 +95,7 @@ view Axes(rating: Rating, drop: DropHeight) {
 view Limit(rating: Rating, drop: DropHeight, limit: Fragility) {
   exact = y_of_felt(rating, drop, limit)
   y = max(exact, top)
+
   <g class="limit">
     <line x1={left} y1={y} x2={right} y2={y}/>
     <text x={right} y={if y < top + 18.0 { y + 13.0 } else { y - 5.0 }}>

@@ -5,6 +5,7 @@ import ../rules/foam { Foam, Thickness }
 import ../selection
 import ../words
 import ../workshop { change }
+import ./chooser { Chooser }
 import ./choices { Choices }
 import ./curve { Curve }
 import ./faces { FacePicker }
@@ -14,6 +15,7 @@ pub view FoamStep() {
   live packing = workshop.plan.packing
   live cushion = workshop.built.cushion_on(selection.face)
 
+  <Chooser/>
   <Choices
     legend="Foam, and the load that it works under"
     items={Foam.all}

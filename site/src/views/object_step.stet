@@ -68,7 +68,7 @@ pub view ObjectStep() {
       />
     </label>
   </div>
-  <div class="fragility">
+  <div class="explained">
     <label class="beside">
       "Fragility, G"
       <input

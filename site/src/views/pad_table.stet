@@ -5,7 +5,17 @@ import ../rules/block { Face }
 import ../rules/crate { Crate, Cushion }
 import ../words
 
-data Row { face: Face, foam: Text, thickness: Int, pads: Int, area: Int, load: F64?, range: Text, shock: Int? }
+data Row {
+  face: Face,
+  foam: Text,
+  thickness: Int,
+  pads: Int,
+  area: Int,
+  load: F64?,
+  range: Text,
+  shock: Int?,
+}
+
 pub Row is fields.Fields
 
 fn row(cushion: Cushion, of: Crate) -> Row {
@@ -45,7 +55,11 @@ pub view PadTable(of: Crate) {
         } else {
           <b class="danger">"Flagged"</b>
         }
-        "shock" => if it.shock is some(felt) { <span class.danger={not of.object.can_take(felt)}>"{felt} G"</span> } else { "–" }
+        "shock" => if it.shock is some(felt) {
+          <span class.danger={not of.object.can_take(felt)}>"{felt} G"</span>
+        } else {
+          "–"
+        }
         else => "{@table.cell_text(it, field)}"
       }
     }
