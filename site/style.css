@@ -164,8 +164,9 @@ svg .paint-zone { fill: url(#hatching); stroke: var(--untouchable); stroke-width
 
 @media screen and (width >= 62rem) {
   .result { position: sticky; top: 1rem }
-  .bench .pad-table :is(td, th):not(:first-child) { padding-inline-start: 0; white-space: normal }
-  .bench .pad-table :is(td, th):not(:last-child) { padding-inline-end: 0.5rem }
+  .bench :is(.pad-table, .cutting-table) :is(td, th):not(:first-child) { padding-inline-start: 0 }
+  .bench .pad-table td { white-space: normal }
+  .bench :is(.pad-table, .cutting-table) :is(td, th):not(:last-child) { padding-inline-end: 0.5rem }
 }
 
 @media (width < 62rem) {
@@ -176,6 +177,7 @@ svg .paint-zone { fill: url(#hatching); stroke: var(--untouchable); stroke-width
   .app { padding-inline: 0.75rem }
   .toolbar > .ghost:not(.icon) { padding-inline: 0.4rem }
   .result h2 { font-size: 1.2rem }
+  .figures { display: flex; flex-wrap: wrap; justify-content: space-between }
   .bench [role="tablist"] { gap: 0; justify-content: space-between; padding-inline: 0.75rem }
   .bench [role="tabpanel"] { padding: 0.75rem }
   .fields:has(.triple) { grid-template-columns: repeat(2, minmax(0, 1fr)) }
