@@ -25,6 +25,10 @@ spec fn feels_too_much(cushion: Cushion, of: Crate) -> Bool {
   cushion.shock(of.drop) is some(felt) and of.object.fragility is some(limit) and felt > limit
 }
 
+spec fn is_within_fragility(cushion: Cushion, of: Crate) -> Bool {
+  cushion.shock(of.drop) is some(felt) and if of.object.fragility is some(limit) { felt <= limit }
+}
+
 spec fn is_in_danger(cushion: Cushion, of: Crate) -> Bool {
   cushion.padding is :flagged(_) or feels_too_much(cushion, of)
 }
@@ -32,7 +36,7 @@ spec fn is_in_danger(cushion: Cushion, of: Crate) -> Bool {
 // Every face is padded, steady and within any fragility, every door is passed upright with room for
 // hands, and every untouchable area is on its face.
 spec fn is_all_clear(of: Crate) -> Bool {
-  (every it in of.cushions { is_steady(it) and not feels_too_much(it, of) })
+  (every it in of.cushions { is_steady(it) and is_within_fragility(it, of) })
     and (every it in of.passages { it.pose.up == :height and it.spare() >= 50 })
     and every it in of.object.zones { of.object.block().outline(it.face).contains(it.rect()) }
 }
@@ -71,6 +75,8 @@ pub fn about(of: Crate) -> List<Finding> {
       == of.cushions.count(it => it.face == face and is_in_danger(it, of))
   }
 
+  prove on_pads.is_empty()
+    == every it in of.cushions { is_steady(it) and is_within_fragility(it, of) }
   prove dangers(on_doors, :route) == of.passages.count(it => not it.fits())
   prove dangers(on_pads, :route) == 0
   prove every face: Face { dangers(on_pads, :zones(face)) == 0 }
@@ -112,7 +118,7 @@ pub proof fn all_clear_is_true(plan: Design) {
 
 // Too much shock comes first, and doesn't hide a warning about the pads.
 pub fn about_face(cushion: Cushion, of: Crate) -> List<Finding> {
-  claim result.is_empty() == (is_steady(cushion) and not feels_too_much(cushion, of))
+  claim result.is_empty() == (is_steady(cushion) and is_within_fragility(cushion, of))
   claim not result.is_empty() or is_spread(cushion)
   claim every subject: Subject {
     dangers(result, subject)
@@ -124,6 +130,7 @@ pub fn about_face(cushion: Cushion, of: Crate) -> List<Finding> {
 
 fn about_shock(cushion: Cushion, of: Crate) -> Finding? {
   claim (result is none) == not feels_too_much(cushion, of)
+  claim (result is none) == (cushion.padding is :flagged(_) or is_within_fragility(cushion, of))
   claim if result is some(it) { it.subject == :pads(cushion.face) and it.severity == :danger }
 
   if not of.is_over_fragility(cushion) { return none }

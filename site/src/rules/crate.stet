@@ -278,18 +278,23 @@ pub fn Crate.is_over_fragility(self, on: Cushion) -> Bool {
   on.shock(@drop) is some(felt) and not @object.can_take(felt)
 }
 
+// This face would feel this much, none of the others more, and none that comes before it as much.
+spec fn Crate.is_worst_of(self, among: [Cushion], face: Face, most: Int) -> Bool {
+  @cushions[Int(face)].shock(@drop) == most and every it in among {
+    it.shock(@drop) is some(felt) and (felt < most or (felt == most and Int(it.face) >= Int(face)))
+  }
+}
+
 // The face that would feel the most, and how much. It isn't known while any face is flagged.
 pub fn Crate.worst_shock(self) -> (Face, Int)? {
   claim (result is none) == any it in @cushions { it.padding is :flagged(_) }
-  claim if result is some((face, worst)) {
-    @cushions[Int(face)].shock(@drop) == worst and every it in @cushions {
-      it.shock(@drop) is some(felt)
-        and (felt < worst or (felt == worst and Int(it.face) >= Int(face)))
-    }
-  }
+  claim if result is some((face, most)) { @is_worst_of(@cushions, face, most) }
 
   var worst: (Face, Int)? = none
-  for it in @cushions {
+  for at, it in @cushions {
+    invariant (worst is none) == (at == 0)
+    invariant if worst is some((face, most)) { @is_worst_of(@cushions[..at], face, most) }
+
     felt = try it.shock(@drop)
     if worst is none or (worst is some((_, most)) and felt > most) { worst = (it.face, felt) }
   }
