@@ -2,7 +2,7 @@ import random
 import tasks
 import ../findings
 import ./crate { Crate }
-import ./design { Door, Hundredths, Kilograms, Length, Route, max_zones }
+import ./design { Door, DropHeight, Hundredths, Kilograms, Length, Object, Route, max_zones }
 import ./rect { Rect }
 
 fn cube(side: Length, weight: Kilograms) -> Object {

@@ -100,11 +100,21 @@ spec fn Cushion.is_judged_fairly(self, object: Object) -> Bool {
   }
 }
 
+// Nothing in the packing bears on a face but its own foam and thickness. Nor does the route.
+pub spec fn Cushion.follows_its_pair(self, object: Object, packing: Packing) -> Bool {
+  (kind, thickness) = (packing.foam_for(@face), packing.thickness_for(@face))
+  cushion_of(object, @face, kind, thickness) returns _
+    and cushion_of(object, @face, kind, thickness) == self
+}
+
 pub fn cushion(object: Object, packing: Packing, face: Face) -> Cushion {
   claim result.face == face and result.protects(object, packing)
-  claim result.is_for(object, packing)
+  claim result.is_for(object, packing) and result.follows_its_pair(object, packing)
 
-  (kind, thickness) = (packing.foam_for(face), packing.thickness_for(face))
+  cushion_of(object, face, packing.foam_for(face), packing.thickness_for(face))
+}
+
+pub fn cushion_of(object: Object, face: Face, kind: Foam, thickness: Thickness) -> Cushion {
   need = Need {
     face: object.block().outline(face),
     zones: object.zones_on(face).map(zone => zone.rect()),
@@ -169,6 +179,7 @@ pub fn build(plan: Design) -> Crate {
   claim result.object == plan.object and result.stack.object == plan.object.block()
   claim result.drop == plan.route.drop
   claim every it in result.cushions { it.is_for(plan.object, plan.packing) }
+  claim every it in result.cushions { it.follows_its_pair(plan.object, plan.packing) }
   claim every it in result.cushions { it.is_judged_fairly(plan.object) }
 
   // The pads that are drawn, weighed and cut are those same pads, and no others.
