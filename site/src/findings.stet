@@ -1,10 +1,13 @@
 // What the registrar should know about a crate before it's built.
-import ./rules/block { Face }
+import ./rules/block { Axis, Block, Face }
+import ./rules/choosing
 import ./rules/crate { Crate, Cushion }
-import ./rules/design { Design, Door, Object, Zone }
+import ./rules/design { Design, Door, Fragility, Object, Packing, Zone }
 import ./rules/doors { Passage }
 import ./rules/stance
 import ./words
+
+part proofs/findings
 
 pub type Severity = danger | warning
 
@@ -113,6 +116,26 @@ pub proof fn all_clear_is_true(plan: Design) {
         (has_floor_for(door, width, depth) or has_floor_for(door, depth, width))
           and plan.route.trolley + outside.length(:height) + 50 <= door.height
       }
+  }
+}
+
+// If any foams and thicknesses would earn the all-clear, Choose for me earns it, doors and all.
+pub proof fn choice_earns_all_clear(plan: Design, by_hand: Packing) {
+  require plan.object.fragility is not none and choosing.have_same_casing(by_hand, plan.packing)
+  claim if crate.build(Design { ..plan, packing: by_hand }) returns theirs
+      and about(theirs) returns found_by_hand
+      and choosing.choose(plan) returns chosen
+      and crate.build(Design { ..plan, packing: chosen }) returns ours
+      and about(ours) returns found {
+    found.is_empty() or not found_by_hand.is_empty()
+  }
+
+  limit = plan.object.fragility else return
+  if crate.build(Design { ..plan, packing: by_hand }) returns theirs
+      and choosing.choose(plan) returns chosen
+      and crate.build(Design { ..plan, packing: chosen }) returns ours
+      and is_all_clear(theirs) {
+    choice_is_all_clear(plan, limit, by_hand, chosen, theirs, ours)
   }
 }
 

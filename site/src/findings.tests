@@ -1,5 +1,5 @@
 import random
-import ./rules/design { Door, Hundredths, Kilograms, Length, Packing }
+import ./rules/design { Door, Hundredths, Kilograms, Length }
 import ./rules/doors { Pose }
 import ./rules/foam { Thickness }
 import ./rules/rect { Rect }
