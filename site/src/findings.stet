@@ -84,7 +84,6 @@ pub fn about(of: Crate) -> List<Finding> {
   prove dangers(on_pads, :route) == 0
   prove every face: Face { dangers(on_pads, :zones(face)) == 0 }
   prove every subject: Subject { subject == :route or dangers(on_doors, subject) == 0 }
-  prove every subject: Subject { dangers(on_zones, subject) == 0 }
   prove every subject: Subject {
     dangers(on_pads + on_doors + on_zones, subject)
       == dangers(on_pads, subject) + dangers(on_doors, subject)

@@ -303,8 +303,9 @@ pub fn Crate.worst_shock(self) -> (Face, Int)? {
 
   var worst: (Face, Int)? = none
   for at, it in @cushions {
-    invariant (worst is none) == (at == 0)
+    // It's the worst of the faces so far.
     invariant if worst is some((face, most)) { @is_worst_of(@cushions[..at], face, most) }
+    invariant (worst is none) == (at == 0)
 
     felt = try it.shock(@drop)
     if worst is none or (worst is some((_, most)) and felt > most) { worst = (it.face, felt) }
