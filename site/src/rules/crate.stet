@@ -290,8 +290,8 @@ pub fn Crate.is_over_fragility(self, on: Cushion) -> Bool {
 }
 
 // This face would feel this much, none of the others more, and none that comes before it as much.
-spec fn Crate.is_worst_of(self, among: [Cushion], face: Face, most: Int) -> Bool {
-  @cushions[Int(face)].shock(@drop) == most and every it in among {
+spec fn Crate.is_worst(self, face: Face, most: Int) -> Bool {
+  @cushions[Int(face)].shock(@drop) == most and every it in @cushions {
     it.shock(@drop) is some(felt) and (felt < most or (felt == most and Int(it.face) >= Int(face)))
   }
 }
@@ -299,19 +299,22 @@ spec fn Crate.is_worst_of(self, among: [Cushion], face: Face, most: Int) -> Bool
 // The face that would feel the most, and how much. It isn't known while any face is flagged.
 pub fn Crate.worst_shock(self) -> (Face, Int)? {
   claim (result is none) == any it in @cushions { it.padding is :flagged(_) }
-  claim if result is some((face, most)) { @is_worst_of(@cushions, face, most) }
+  claim if result is some((face, most)) { @is_worst(face, most) }
 
-  var worst: (Face, Int)? = none
-  for at, it in @cushions {
-    // It's the worst of the faces so far.
-    invariant if worst is some((face, most)) { @is_worst_of(@cushions[..at], face, most) }
-    invariant (worst is none) == (at == 0)
+  shocks = @cushions.map(it => it.shock(@drop))
+  var worst = 0, most = try shocks[0]
+  for at, shock in shocks {
+    // It's the first of the highest so far.
+    invariant 0 <= worst <= at and worst < shocks.size and shocks[worst] == most
+    invariant every earlier in 0..at {
+      shocks[earlier] is some(felt) and (felt < most or (felt == most and earlier >= worst))
+    }
 
-    felt = try it.shock(@drop)
-    if worst is none or (worst is some((_, most)) and felt > most) { worst = (it.face, felt) }
+    felt = try shock
+    if felt > most { (worst, most) = (at, felt) }
   }
 
-  worst
+  (@cushions[worst].face, most)
 }
 
 // A cubic millimetre weighs a microgram for each kilogram that a cubic metre does.
