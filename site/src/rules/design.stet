@@ -16,12 +16,17 @@ pub const max_opening = 20_000
 pub const min_drop = 100
 pub const max_drop = 1500
 
+// A turn measures an area from another corner. The largest area, at the furthest place that can be
+// entered, then starts nearly this far before its face.
+const max_reach = 2 * max_length
+
 // The limits on a fragility, in G.
 pub const min_fragility = 10
 pub const max_fragility = 200
 
 pub type Length = Int where min_length <= it <= max_length
 pub type Offset = Int where 0 <= it <= max_length
+pub type Position = Int where -max_reach <= it <= max_reach
 pub type Extent = Int where 1 <= it <= max_length
 pub type Opening = Int where min_opening <= it <= max_opening
 pub type DropHeight = Int where min_drop <= it <= max_drop
@@ -29,13 +34,13 @@ pub type Fragility = Int where min_fragility <= it <= max_fragility
 pub type Hundredths = Decimal(2)
 pub type Kilograms = Hundredths where 0.01 <= it <= 1000
 
-// An untouchable area, measured from the bottom left corner of its face.
+// An untouchable area, measured from the bottom left corner of its face. It may run off any edge.
 pub data Zone is Json {
   key id: u32,
   face: Face,
   name: Text,
-  x: Offset,
-  y: Offset,
+  x: Position,
+  y: Position,
   width: Extent,
   height: Extent,
 }

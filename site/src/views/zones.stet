@@ -1,6 +1,7 @@
 // The object's untouchable areas, a face at a time.
 import icons { Icon }
-import ../rules/design { Zone, max_length, max_zones }
+import widgets/toasts
+import ../rules/design { Offset, Position, Zone, max_length, max_zones }
 import ../rules/rect { Rect }
 import ../selection
 import ../workshop
@@ -72,26 +73,8 @@ view ZoneFields(zone: Zone, number: Int) {
       </button>
     </header>
     <div class="fields">
-      <label>
-        "Across"
-        <input
-          type="number"
-          min="0"
-          max={max_length}
-          value={zone.x}
-          on.change={change(zone.id, it => it.x = value)}
-        />
-      </label>
-      <label>
-        "Up"
-        <input
-          type="number"
-          min="0"
-          max={max_length}
-          value={zone.y}
-          on.change={change(zone.id, it => it.y = value)}
-        />
-      </label>
+      <PlaceField label="Across" at={zone.x} on.move={change(zone.id, it => it.x = value)}/>
+      <PlaceField label="Up" at={zone.y} on.move={change(zone.id, it => it.y = value)}/>
       <label>
         "Wide"
         <input
@@ -114,4 +97,18 @@ view ZoneFields(zone: Zone, number: Int) {
       </label>
     </div>
   </div>
+}
+
+// It shows wherever a turn has left an area, but takes only a place that could be on a face.
+view PlaceField(label: Str, at: Position, on.move: Offset) {
+  fn take_entry(typed: Position) {
+    place = Offset.of(typed)
+      else return toasts.show("{label}: Value must be from 0 to {max_length}.", kind: :error)
+    on.move(place)
+  }
+
+  <label>
+    {label}
+    <input type="number" min="0" max={max_length} value={at} on.change={take_entry(value)}/>
+  </label>
 }

@@ -157,3 +157,24 @@ test "a face that's peppered with as many areas as are allowed is still padded" 
   expect tab.is_disabled("Add an area") and headlines(tab).is_empty()
   expect tab.count(css("{editor} .pad")) == 4
 }
+
+test "a place that's below zero or past the largest face can't be typed" {
+  (label, was) = each(("Across", "130"), ("Up", "90"))
+  tab = open_tab("/")
+  tab.click("Top")
+  enter(tab, label, each("-1", "5001"))
+  expect tab.value(label) == was and tab.is_disabled("Undo")
+  expect tab.is_visible("{label}: Value must be from 0 to 5000.")
+}
+
+test "an area that starts before its face is shown as it is, and can be typed back onto it" {
+  var plan = examples.clock
+  plan.object.zones[2].x = -40
+  tab = open_tab("/")
+  tab.store(:local, "design", json.encode(plan))
+  tab.click("Top")
+  expect measurements(tab) == ["-40", "90", "160", "100"]
+  expect headlines(tab) == ["Gilt handle runs off the top face."]
+  enter(tab, "Across", "130")
+  expect tab.stored(:local, "design") == json.encode(examples.clock)
+}
