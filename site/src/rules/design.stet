@@ -65,8 +65,12 @@ pub fn Zone.title(self) -> Text {
 // The picture on the object's front, which changes no figure.
 pub type Sketch = plain | clock | painting | relief | beetle
 
+// Where the object's own top is as it lies in the crate, seen from the front.
+pub type Turn = unturned | top_right | upside_down | top_left
+
 // The object is taken to be a block, with its centre of gravity in the middle. `fragility` is the
-// most shock that it can take. With none, shock isn't checked.
+// most shock that it can take. With none, shock isn't checked. Its sizes and its areas go by how it
+// lies, so `turn` changes no figure.
 pub data Object is Json {
   name: Text,
   width: Length,
@@ -76,6 +80,7 @@ pub data Object is Json {
   fragility: Fragility? = none,
   keeps_upright: Bool,
   sketch: Sketch = :plain,
+  turn: Turn = :unturned,
   zones: List<Zone>,
 } where zones.size <= max_zones and Set.of(zones.map(zone => zone.id)).size == zones.size
 
