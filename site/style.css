@@ -58,6 +58,7 @@ svg .paint-zone { fill: url(#hatching); stroke: var(--untouchable); stroke-width
 
 .result { display: grid; gap: 0.75rem }
 .result h2 { display: flex; gap: 1rem; align-items: center; justify-content: space-between; font-size: 1.5rem; font-style: italic; font-weight: 400; overflow-wrap: anywhere }
+.packed { margin: -0.6rem 0 0; font-weight: 600 }
 .stencil { padding: 0.2rem 0.5rem; border: 2px solid; color: var(--untouchable); font: 700 0.75rem var(--font-sans); letter-spacing: 0.08em; text-transform: uppercase; white-space: nowrap }
 .figures { display: grid; grid-template-columns: auto auto; gap: 0.75rem 1.5rem; margin: 0; padding-top: 0.75rem; border-top: 1px solid var(--rule) }
 .figures dt { color: var(--muted-foreground); font-size: 0.72rem; font-weight: 600; letter-spacing: 0.06em; text-transform: uppercase }

@@ -12,6 +12,7 @@ import ./views/toolbar { Toolbar }
 import ./views/crate_step { CrateStep }
 import ./views/route_step { RouteStep }
 import ./views/cutting_step { CuttingStep }
+import ./words
 import ./workshop
 
 type Shortcut = undo | redo
@@ -50,6 +51,7 @@ view Page() {
           {workshop.plan.object.title()}
           if workshop.plan.object.keeps_upright { <span class="stencil">"↑↑ This way up"</span> }
         </h2>
+        if words.how_packed(workshop.plan.object.turn) is some(how) { <p class="packed">{how}</p> }
         <Cutaway of={workshop.built}/>
         <Figures of={workshop.built}/>
         <Findings of={workshop.built}/>

@@ -95,3 +95,9 @@ pub fn pad_column(tab: BrowserTab, heading: Str) -> List<Text> {
   at = tab.texts(css(".pad-table thead th")).find(heading) else panic("there's no such column")
   tab.texts(css(".pad-table tbody tr > :nth-child({at + 1})"))
 }
+
+// The cutting list and each pad's place. It ends on the Cutting list step.
+pub fn pad_plans(tab: BrowserTab) -> List<Text> {
+  go_to(tab, "Cutting list")
+  rows(tab, ".cutting-table") + tab.texts(css(".pad-plans :is(b, span:not(.danger))"))
+}

@@ -1,7 +1,7 @@
 // How figures and findings are put into words.
 import ./rules/block { Axis, Block, Face }
 import ./rules/crate { Crate, Cushion }
-import ./rules/design { Hundredths }
+import ./rules/design { Hundredths, Turn }
 import ./rules/doors { Passage }
 import ./rules/foam { Rating }
 import ./rules/padding { Flag, Need }
@@ -41,6 +41,13 @@ pub fn faces(of: [Face]) -> Text {
     [:front, :back, :left, :right] => "all four sides"
     else => named.map(face => face.name).join(", ")
   }
+}
+
+pub table how_packed(turn: Turn) -> Str? {
+  :unturned    => none
+  :top_right   => "Packed with its top to the right"
+  :upside_down => "Packed upside down"
+  :top_left    => "Packed with its top to the left"
 }
 
 // The least room that's left, or else each way in which the crate is stopped.

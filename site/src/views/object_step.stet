@@ -1,5 +1,7 @@
-// The object's size and weight.
+// The object's size and weight, and how it lies.
+import icons { Icon }
 import ../rules/design { Sketch, max_fragility, max_length, min_fragility, min_length }
+import ../rules/turning
 import ../workshop { change }
 import ./zones { Zones }
 
@@ -67,6 +69,22 @@ pub view ObjectStep() {
         on.change={change(it => it.object.weight = value)}
       />
     </label>
+  </div>
+  <div class="explained screen-only">
+    <button
+      aria-describedby="turn-note"
+      disabled={@object.keeps_upright}
+      on.click={change(it => it = turning.quarter_turn(it))}
+    >
+      <Icon name={icons.rotate_cw}/>"Quarter turn"
+    </button>
+    <small id="turn-note" class="muted">
+      if @object.keeps_upright {
+        "Switch off Keep upright to turn it."
+      } else {
+        "Turns it clockwise in its crate, as seen from the front."
+      }
+    </small>
   </div>
   <div class="explained">
     <label class="beside">

@@ -1,16 +1,11 @@
-import test_tabs { BrowserTab, css, open_tab, role }
+import test_tabs { css, open_tab, role }
 import ../examples
 import ../helpers {
   dangers, enter, face_labels, go_to, is_all_clear, open_example, open_text, outside_size,
-  pad_column, rows, set_drop, set_fragility, set_thickness, start_glass, worst_shock,
+  pad_column, pad_plans, rows, set_drop, set_fragility, set_thickness, start_glass, worst_shock,
 }
 
 with test_tabs
-
-fn pad_plans(tab: BrowserTab) -> List<Text> {
-  go_to(tab, "Cutting list")
-  rows(tab, ".cutting-table") + tab.texts(css(".pad-plans :is(b, span:not(.danger))"))
-}
 
 test "the shock follows the drop wherever it's shown, and the pads don't" {
   (drop, felt, axis) = each(

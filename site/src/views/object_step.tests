@@ -1,0 +1,178 @@
+import test_tabs { BrowserTab, css, open_tab }
+import ../examples
+import ../helpers {
+  dangers, enter, enter_object, go_to, gross_weight, headlines, is_all_clear, open_example,
+  open_text, outside_size, pad_column, pad_plans, set_fragility, set_thickness, start_blank,
+  tightest_door,
+}
+
+with test_tabs
+
+const to_the_right: List<Text> = ["Packed with its top to the right"]
+
+fn under_name(tab: BrowserTab) -> List<Text> { tab.texts(css(".result h2 + p")) }
+
+fn sizes(tab: BrowserTab) -> List<Text> {
+  ["Width, mm", "Depth, mm", "Height, mm"].map(it => tab.value(it))
+}
+
+fn turn(tab: BrowserTab) {
+  go_to(tab, "Object")
+  tab.click("Quarter turn")
+}
+
+// It's too tall for its one door. This ends on the Object step.
+fn open_slab() -> BrowserTab {
+  tab = open_tab("/")
+  start_blank(tab, foam: "Polyethylene 65")
+  tab.click("Keep upright")
+  enter_object(tab, 800, 160, 1400, "120")
+  go_to(tab, "Route")
+  enter(tab, "Trolley height, mm", "100")
+  tab.click("Add a door")
+  enter(tab, "Width of Door 1", "2600")
+  enter(tab, "Height of Door 1", "1600")
+  go_to(tab, "Object")
+  tab
+}
+
+test "a slab on its side passes a low door upright, and one undo stands it up" {
+  tab = open_slab()
+  expect outside_size(tab) == "1,034 × 394 × 1,709 mm" and under_name(tab).is_empty()
+  expect headlines(tab) == ["Door 1: passes only if tipped."]
+  turn(tab)
+  expect sizes(tab) == ["1400", "160", "800"] and under_name(tab) == to_the_right
+  expect outside_size(tab) == "1,634 × 394 × 1,109 mm" and gross_weight(tab)[0] == "183.25 kg"
+  expect tightest_door(tab) == ["Door 1", "391 mm to spare in height"] and is_all_clear(tab)
+  tab.click("Undo")
+  expect outside_size(tab) == "1,034 × 394 × 1,709 mm" and under_name(tab).is_empty()
+}
+
+test "each side takes its foam and thickness round with it, and four presses bring them back" {
+  tab = open_tab("/")
+  start_blank(tab, foam: "Polyester 33")
+  tab.click("Keep upright")
+  enter_object(tab, 600, 300, 400, "10")
+  set_fragility(tab, "45")
+  set_thickness(tab, "Front", "75 mm")
+  set_thickness(tab, "Top", "100 mm")
+  tab.click(css(".face-picker button:nth-child(3)"))
+  tab.type("Foam on this face", "Polyethylene 35")
+  expect outside_size(tab) == "834 × 559 × 759 mm"
+  expect tab.texts(css(".findings p")) == ["Left would feel 50 G. The object can take only 45 G."]
+  at_first = pad_plans(tab)
+
+  for (said, thickest, firmest, outside) in [
+    ("Packed with its top to the right", "Right", "Top", "684 × 559 × 909 mm"),
+    ("Packed upside down", "Bottom", "Right", "834 × 559 × 759 mm"),
+    ("Packed with its top to the left", "Left", "Bottom", "684 × 559 × 909 mm"),
+    ("", "Top", "Left", "834 × 559 × 759 mm"),
+  ] {
+    turn(tab)
+    go_to(tab, "Foam")
+    expect under_name(tab).join("") == said and outside_size(tab) == outside
+    expect tab.texts(css(".findings p"))
+      == ["{firmest} would feel 50 G. The object can take only 45 G."]
+    for at, face in helpers.face_labels {
+      thickness = if face == "Front" { 75 } else if face == thickest { 100 } else { 50 }
+      expect pad_column(tab, "Thick")[at] == "{thickness} mm"
+      expect pad_column(tab, "Foam")[at]
+        == if face == firmest { "Polyethylene 35" } else { "Polyester 33" }
+    }
+
+    expect tab.texts(css(".choices [aria-pressed=true] b")) == ["Polyester 33", "50 mm"]
+  }
+
+  expect pad_plans(tab) == at_first
+}
+
+test "Keep upright stops a turn, and turns nothing back" {
+  why = "Switch off Keep upright to turn it."
+  blank = open_tab("/", browser: "colleague")
+  open_example(blank, "Untitled object")
+  expect blank.is_disabled("Quarter turn") and blank.is_visible(why)
+
+  tab = open_slab()
+  turn(tab)
+  expect not tab.is_disabled("Quarter turn") and not tab.is_visible(why)
+  tab.click("Keep upright")
+  expect tab.is_disabled("Quarter turn") and tab.is_visible(why)
+  expect outside_size(tab) == "1,634 × 394 × 1,109 mm" and is_all_clear(tab)
+  expect under_name(tab) == to_the_right
+}
+
+test "a turned object is resized as it lies, and is saved that way" {
+  tab = open_slab()
+  turn(tab)
+  enter(tab, "Width, mm", "1500")
+  tab.click("Save")
+  other = open_tab("/", browser: "colleague")
+  open_text(other, tab.downloads()[0].text())
+  tab.reload()
+  for it in [tab, other] {
+    expect outside_size(it) == "1,734 × 394 × 1,109 mm" and under_name(it) == to_the_right
+    for _ in 0..3 { turn(it) }
+    expect sizes(it) == ["800", "160", "1500"] and under_name(it).is_empty()
+  }
+}
+
+test "how it's packed is under its name on paper, and fits a phone" {
+  tab = open_slab()
+  tab.resize(320, 800)
+  turn(tab)
+  enter(tab, "Width, mm", "1500")
+  expect not tab.overflows_horizontally(css("html"))
+
+  go_to(tab, "Cutting list")
+  tab.set_printing(true)
+  expect tab.is_visible(to_the_right[0]) and tab.is_visible("1,734 × 394 × 1,109 mm")
+  (name, said) = (tab.bounding_box(css(".result h2")), tab.bounding_box(css(".packed")))
+  expect said.y >= name.y + name.height
+}
+
+test "the examples are unturned, and so is a design that was saved before there were turns" {
+  expect examples.all.all(it => it.object.turn == :unturned)
+
+  saved = `{"object":{"name":"Slab","width":800,"depth":160,"height":1400,"weight":120.00,`
+    + `"keeps_upright":false,"sketch":"plain","zones":[]},`
+    + `"packing":{"foam":"dense_polyethylene"},"route":{"doors":[],"trolley":100,"drop":750}}`
+  tab = open_tab("/")
+  tab.click("Keep upright")
+  turn(tab)
+  if each(true, false) { tab.store(:local, "design", saved) } else { open_text(tab, saved) }
+  expect outside_size(tab) == "1,034 × 394 × 1,709 mm" and under_name(tab).is_empty()
+}
+
+test "an area that runs off its face is turned whole, and keeps its warning" {
+  tab = open_tab("/")
+  tab.click("Keep upright")
+  tab.click("Top")
+  enter(tab, "Across", "300")
+  before = tab.stored(:local, "design")
+
+  // The handle is 160 mm wide, so it's 40 past the clock's right edge, which goes to the bottom.
+  turn(tab)
+  tab.reload()
+  tab.click("Right")
+  expect ["Across", "Up", "Wide", "High"].map(it => tab.value(it)) == ["90", "-40", "100", "160"]
+  expect headlines(tab) == ["Gilt handle runs off the right face."]
+  for _ in 0..3 { turn(tab) }
+  expect tab.stored(:local, "design") == before
+}
+
+test "a size that's still being typed is taken before the turn" {
+  tab = open_slab()
+  tab.type("Height, mm", "1500")
+  tab.click("Quarter turn")
+  expect sizes(tab) == ["1500", "160", "800"]
+}
+
+test "presses in two tabs add up, and Keep upright in one stops the other" {
+  first = open_slab()
+  second = open_tab("/")
+  turn(first)
+  turn(second)
+  expect under_name(first) == ["Packed upside down"] and first.is_disabled("Undo")
+  second.click("Keep upright")
+  expect first.is_disabled("Quarter turn")
+}
