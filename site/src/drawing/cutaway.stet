@@ -1,7 +1,7 @@
 // Turns a crate into flat shapes, in the order to paint them, with its nearest corner cut away.
 import ../rules/block { Axis, Block, Span }
 import ../rules/crate { Crate }
-import ../rules/design { Object }
+import ../rules/design { Object, Turn }
 import ../rules/layers { Layer, Stack }
 import ../rules/parts { Part, Stock }
 import ./camera { Camera, Facing, Spot }
@@ -9,7 +9,7 @@ import ./camera { Camera, Facing, Spot }
 pub type Paint = object | zone | stock(Stock)
 
 // A facet is square to `axis`, which decides its shade. The object's sketch is fitted to its front
-// by three corners.
+// by three of its own corners.
 pub type Shape =
   | facet(paint: Paint, axis: Axis, corners: List<Spot>)
   | sketch(top_left: Spot, top_right: Spot, bottom_left: Spot)
@@ -110,7 +110,7 @@ fn prism(piece: Block, near: [(Int, Int)], paint: Paint, eye: Camera) -> List<Sh
 fn object_shapes(object: Object, eye: Camera) -> List<Shape> {
   body = eye.facing.mirror(object.block())
   var drawn = whole(body, :object, eye)
-  if eye.facing.sees_front { drawn.push(sketch(body, eye)) }
+  if eye.facing.sees_front { drawn.push(sketch(body, object.turn, eye)) }
 
   for zone in object.zones.filter(it => eye.facing.shows(it.face)) {
     marked = zone.rect().overlap(object.block().outline(zone.face)) else continue
@@ -122,10 +122,17 @@ fn object_shapes(object: Object, eye: Camera) -> List<Shape> {
   drawn
 }
 
-fn sketch(body: Block, eye: Camera) -> Shape {
+fn sketch(body: Block, turn: Turn, eye: Camera) -> Shape {
   Block { x, y, z } = body
   (left, right) = if eye.facing.sees_right { (x.from, x.to) } else { (x.to, x.from) }
-  :sketch(eye.spot(left, y.to, z.to), eye.spot(right, y.to, z.to), eye.spot(left, y.to, z.from))
+  (top_left, top_right) = (eye.spot(left, y.to, z.to), eye.spot(right, y.to, z.to))
+  (bottom_left, bottom_right) = (eye.spot(left, y.to, z.from), eye.spot(right, y.to, z.from))
+  match turn {
+    :unturned => :sketch(top_left, top_right, bottom_left)
+    :top_right => :sketch(top_right, bottom_right, top_left)
+    :upside_down => :sketch(bottom_right, bottom_left, top_right)
+    :top_left => :sketch(bottom_left, top_left, bottom_right)
+  }
 }
 
 pub data Dimension { key axis: Axis, mm: Int, from: Spot, to: Spot }

@@ -117,6 +117,7 @@ test "a turned object is resized as it lies, and is saved that way" {
 }
 
 test "how it's packed is under its name on paper, and fits a phone" {
+  set_time_limit(120s)
   tab = open_slab()
   tab.resize(320, 800)
   turn(tab)
@@ -175,4 +176,34 @@ test "presses in two tabs add up, and Keep upright in one stops the other" {
   expect under_name(first) == ["Packed upside down"] and first.is_disabled("Undo")
   second.click("Keep upright")
   expect first.is_disabled("Quarter turn")
+}
+
+fn middle(tab: BrowserTab, shape: Str) -> (F64, F64) {
+  box = tab.bounding_box(css(".cutaway .sketch {shape}"))
+  (box.x + box.width / 2.0, box.y + box.height / 2.0)
+}
+
+// Where the clock's dial is drawn, from its pendulum.
+fn dial_place(tab: BrowserTab) -> Text {
+  (dial, pendulum) = (middle(tab, "circle"), middle(tab, "ellipse"))
+  (right, down) = (dial.0 - pendulum.0, dial.1 - pendulum.1)
+  if right.abs() > down.abs() {
+    return if right > 0.0 { "right" } else { "left" }
+  }
+
+  if down > 0.0 { "below" } else { "above" }
+}
+
+test "the picture turns with the object, from whichever side its front is seen" {
+  set_time_limit(120s)
+  tab = open_tab("/")
+  open_example(tab, "Untitled object")
+  tab.click("Keep upright")
+  tab.type("Drawn as", "A clock")
+  tab.type("Turn", each("32", "-32"))
+  expect dial_place(tab) == "above"
+  for place in ["right", "below", "left", "above"] {
+    turn(tab)
+    expect dial_place(tab) == place and outside_size(tab) == "634 × 634 × 709 mm"
+  }
 }
