@@ -1,0 +1,54 @@
+import test_tabs { BrowserTab, css, open_blank_tab }
+import ../helpers { open_example }
+
+with test_tabs
+
+const editor = ".face-editor"
+
+// The landscape's front is drawn from 48 to 312 across, and from 20 to 340 down.
+const on_paint = (180.0, 180.0)
+const on_frame = (58.0, 250.0)
+
+fn open_phone() -> BrowserTab {
+  tab = open_blank_tab()
+  tab.add_touch_screen()
+  tab.visit("/")
+  tab.resize(390, 700)
+  tab
+}
+
+fn open_landscape() -> BrowserTab {
+  tab = open_phone()
+  open_example(tab, "Landscape in a gilt frame")
+  tab
+}
+
+// Returns how many pixels the page scrolled down.
+fn swipe(tab: BrowserTab, from: (F64, F64), right: F64, down: F64) -> F64 {
+  tab.finger_down(css(editor), from.0, from.1)
+  before = tab.bounding_box(css(editor)).y
+  tab.finger_move(css(editor), from.0 + right, from.1 + down)
+  tab.finger_up()
+  before - tab.bounding_box(css(editor)).y
+}
+
+fn paint_place(tab: BrowserTab) -> List<Text> { ["Across", "Up"].map(it => tab.value(it)) }
+
+test "a swipe on the landscape scrolls the page, and leaves its paint and its pads" {
+  set_time_limit(120s)
+  tab = open_landscape()
+  for (from, right, down) in [
+    (on_paint, 0.0, -100.0),
+    (on_frame, 30.0, -100.0),
+    (on_paint, 100.0, 0.0),
+    (on_paint, 0.0, 10.0),
+  ] {
+    scrolled = swipe(tab, from, right, down)
+    expect tab.count(css(".zone")) == 1 and paint_place(tab) == ["125", "120"]
+    if down == -100.0 { expect scrolled > 50.0 }
+  }
+
+  helpers.go_to(tab, "Cutting list")
+  pads = tab.texts(css(".pad-plans figure:first-child span"))
+  expect pads.size == 4 and pads.all(it => it.starts_with("125 × 150 at"))
+}
