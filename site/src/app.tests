@@ -1,3 +1,4 @@
+import random
 import test_tabs { css, open_tab }
 import ./helpers {
   enter, enter_worked_example, gross_weight, headlines, outside_size, tightest_door,
@@ -183,4 +184,25 @@ test "a drag turns the cutaway until it's let go" {
   turned = tab.value("Turn")
   tab.point_at(picture, 200.0, 200.0)
   expect (turned.to_float() else 0.0) > 32.0 and tab.value("Turn") == turned
+}
+
+test "a swipe leaves the design, wherever on the page it starts" {
+  set_time_limit(120s)
+  tab = helpers.open_phone()
+
+  // The window is tall enough for a finger to reach all of any step.
+  tab.resize(390, 4000)
+  helpers.go_to(tab, each(Step.all).label)
+  bench = css("[role=tabpanel]")
+  whole = tab.bounding_box(bench)
+  var rng = random.new(1)
+  for strip in 0..15 {
+    // The doors' grips, which are there to be dragged, lie to the left of this.
+    x = 60.0 + (whole.width - 70.0) * rng.float()
+    y = whole.height * (F64(strip) + rng.float()) / 15.0
+    tab.finger_down(bench, x, y)
+    tab.finger_move(bench, x + 20.0, y - 80.0)
+    tab.finger_up()
+    expect tab.is_disabled("Undo")
+  }
 }

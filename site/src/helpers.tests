@@ -1,7 +1,15 @@
 // Steps and readings that the page tests share.
-import test_tabs { BrowserTab, css, role }
+import test_tabs { BrowserTab, css, open_blank_tab, role }
 
 pub const face_labels: List<Text> = ["Front", "Back", "Left", "Right", "Top", "Bottom"]
+
+pub fn open_phone() -> BrowserTab {
+  tab = open_blank_tab()
+  tab.add_touch_screen()
+  tab.visit("/")
+  tab.resize(390, 700)
+  tab
+}
 
 // Types into a field, and confirms it.
 pub fn enter(tab: BrowserTab, label: Str, text: Str) {

@@ -1,5 +1,6 @@
-import test_tabs { BrowserTab, css, open_blank_tab }
-import ../helpers { open_example }
+import random
+import test_tabs { BrowserTab, css }
+import ../helpers { go_to, open_example, open_phone }
 
 with test_tabs
 
@@ -8,14 +9,6 @@ const editor = ".face-editor"
 // The landscape's front is drawn from 48 to 312 across, and from 20 to 340 down.
 const on_paint = (180.0, 180.0)
 const on_frame = (58.0, 250.0)
-
-fn open_phone() -> BrowserTab {
-  tab = open_blank_tab()
-  tab.add_touch_screen()
-  tab.visit("/")
-  tab.resize(390, 700)
-  tab
-}
 
 fn open_landscape() -> BrowserTab {
   tab = open_phone()
@@ -48,7 +41,23 @@ test "a swipe on the landscape scrolls the page, and leaves its paint and its pa
     if down == -100.0 { expect scrolled > 50.0 }
   }
 
-  helpers.go_to(tab, "Cutting list")
+  go_to(tab, "Cutting list")
   pads = tab.texts(css(".pad-plans figure:first-child span"))
   expect pads.size == 4 and pads.all(it => it.starts_with("125 × 150 at"))
+}
+
+// One tab takes all the draws, since a tab for each would be too slow.
+test "no slide of a finger on a face changes the design, however short, and however it ends" {
+  set_time_limit(120s)
+  tab = open_phone()
+  var rng = random.new(1)
+  for _ in 0..30 {
+    (x, y) = (20.0 + 320.0 * rng.float(), 20.0 + 320.0 * rng.float())
+    reach = [8.0, 16.0, 200.0][rng.below(3)]
+    tab.finger_down(css(editor), x, y)
+    if rng.below(4) == 0 { test_tabs.wait(1s) }
+    tab.finger_move(css(editor), x + reach * (rng.float() - 0.5), y + reach * (rng.float() - 0.5))
+    if rng.below(4) == 0 { tab.cancel_touch() } else { tab.finger_up() }
+    expect tab.is_disabled("Undo") and tab.count(css("{editor} .paint-zone")) == 2
+  }
 }
