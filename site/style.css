@@ -103,7 +103,8 @@ svg .paint-zone { fill: url(#hatching); stroke: var(--untouchable); stroke-width
 .face-picker button { display: grid; gap: 0.15rem; justify-items: center; padding: 0.4rem 0.2rem 0.25rem; border: 1px solid var(--rule); border-radius: var(--radius) }
 .face-picker button > span { display: flex; gap: 0.2rem; align-items: center; font-size: 0.82rem }
 .thumbnail { width: 100%; height: 3.5rem }
-.face-editor { display: block; width: 100%; outline: none; cursor: crosshair; touch-action: none; user-select: none }
+.face-editor { display: block; width: 100%; outline: none; cursor: crosshair; user-select: none }
+.face-editor.takes-finger { touch-action: none }
 .face-editor :is(.paint-zone, .zone-number) { cursor: move }
 .zone-number circle { fill: var(--untouchable) }
 .zone-number text { fill: white; font-size: 12px; font-weight: 700; text-anchor: middle }
@@ -158,7 +159,7 @@ svg .paint-zone { fill: url(#hatching); stroke: var(--untouchable); stroke-width
 .pad-plans svg { width: 100%; max-height: 12rem }
 .pad-plans figcaption { display: grid; color: inherit; font-size: 0.82rem; text-align: center }
 
-/* Wide windows, narrow ones and paper */
+/* Wide windows, narrow ones, those with no touch screen, and paper */
 
 .toolbar { --gap: 0.25rem }
 .toolbar [role="menuitem"] { height: auto; white-space: normal; overflow-wrap: anywhere }
@@ -185,6 +186,10 @@ svg .paint-zone { fill: url(#hatching); stroke: var(--untouchable); stroke-width
   .fields .triple, .fields .triple + label { grid-column: span 2 }
   .door > input { flex-basis: 100% }
   .door .beside input { width: 5.25rem; padding-inline: 0.5rem 0.1rem }
+}
+
+@media not all and (any-pointer: coarse) {
+  .finger-switch { display: none }
 }
 
 @media print {

@@ -191,7 +191,7 @@ test "a swipe leaves the design, wherever on the page it starts" {
   tab = helpers.open_phone()
 
   // The window is tall enough for a finger to reach all of any step.
-  tab.resize(390, 4000)
+  tab.resize(390, 8000)
   helpers.go_to(tab, each(Step.all).label)
   bench = css("[role=tabpanel]")
   whole = tab.bounding_box(bench)

@@ -26,7 +26,7 @@ table neighbours(face: Face) -> (Face, Face) {
   :bottom => (:left, :back)
 }
 
-data Press { pointer: Int, x: F64, y: F64 }
+data Press { pointer: Int, is_mouse: Bool, x: F64, y: F64 }
 
 fn dragged(take object: Object, drag: Drag?) -> Object {
   if drag is some(moving) { moving.apply(edit object) }
@@ -37,6 +37,9 @@ pub view FaceEditor(face: Face) {
   var press: Press? = none
   var drag: Drag? = none
 
+  // A finger scrolls the page, but for the one drag that this is switched on for.
+  var draws_with_finger = false
+
   // The pads make way during a drag, but the design changes only when it ends.
   live object = dragged(workshop.plan.object, @drag)
   live cushion = crate.cushion(@object, workshop.plan.packing, face)
@@ -44,7 +47,9 @@ pub view FaceEditor(face: Face) {
 
   fn begin(pointer: PointerEvent) {
     if pointer.button != 0 or @press is not none { return }
-    @press = Press { pointer: pointer.id, x: pointer.x, y: pointer.y }
+    if pointer.touch and not @draws_with_finger { return }
+    is_mouse = not pointer.touch and not pointer.pen
+    @press = Press { pointer: pointer.id, is_mouse, x: pointer.x, y: pointer.y }
   }
 
   fn follow(pointer: PointerEvent) {
@@ -64,33 +69,47 @@ pub view FaceEditor(face: Face) {
 
   fn finish(pointer: PointerEvent) {
     if @press?.pointer != pointer.id { return }
-    if @drag is some(done) { workshop.change(it => done.apply(edit it.object)) }
-    let_go()
+    if @drag is some(done) {
+      workshop.change(it => done.apply(edit it.object))
+      end_drag()
+    } else {
+      @press = none
+    }
   }
 
-  fn let_go() { (@press, @drag) = (none, none) }
+  fn end_drag() {
+    if @press is some(ended) and not ended.is_mouse { @draws_with_finger = false }
+    (@press, @drag) = (none, none)
+  }
 
-  <svg
-    class="face-editor"
-    viewBox="0 0 {picture_size} {picture_size}"
-    role="img"
-    aria-label="The {face.name} face"
-    tabindex="-1"
-    on.pointerdown={begin(event)}
-    on.pointermove={follow(event)}
-    on.pointerup={finish(event)}
-    on.pointercancel={let_go()}
-    on.keydown.escape={let_go()}
-  >
-    <FaceMap cushion={@cushion} fit={@fit}/>
-    <EdgeLabels face={face} outline={@cushion.need.face} fit={@fit}/>
-    for at, zone in @object.zones_on(face) {
-      place = @fit.place(zone.rect())
-      <g class="zone-number" transform="translate({place.middle_x()} {place.middle_y()})">
-        <circle r={number_radius}/><text y="4.5">"{at + 1}"</text>
-      </g>
-    }
-  </svg>
+  <div>
+    <label class="finger-switch screen-only">
+      <input type="checkbox" role="switch" checked={edit @draws_with_finger}/>
+      "Draw with a finger"
+    </label>
+    <svg
+      class="face-editor"
+      class.takes-finger={@draws_with_finger}
+      viewBox="0 0 {picture_size} {picture_size}"
+      role="img"
+      aria-label="The {face.name} face"
+      tabindex="-1"
+      on.pointerdown={begin(event)}
+      on.pointermove={follow(event)}
+      on.pointerup={finish(event)}
+      on.pointercancel={if @press?.pointer == event.id { end_drag() }}
+      on.keydown.escape={end_drag()}
+    >
+      <FaceMap cushion={@cushion} fit={@fit}/>
+      <EdgeLabels face={face} outline={@cushion.need.face} fit={@fit}/>
+      for at, zone in @object.zones_on(face) {
+        place = @fit.place(zone.rect())
+        <g class="zone-number" transform="translate({place.middle_x()} {place.middle_y()})">
+          <circle r={number_radius}/><text y="4.5">"{at + 1}"</text>
+        </g>
+      }
+    </svg>
+  </div>
 }
 
 pub view EdgeLabels(face: Face, outline: Rect, fit: Frame) {

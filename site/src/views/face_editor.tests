@@ -5,6 +5,7 @@ import ../helpers { go_to, open_example, open_phone }
 with test_tabs
 
 const editor = ".face-editor"
+const switch = "Draw with a finger"
 
 // The landscape's front is drawn from 48 to 312 across, and from 20 to 340 down.
 const on_paint = (180.0, 180.0)
@@ -56,8 +57,89 @@ test "no slide of a finger on a face changes the design, however short, and howe
     reach = [8.0, 16.0, 200.0][rng.below(3)]
     tab.finger_down(css(editor), x, y)
     if rng.below(4) == 0 { test_tabs.wait(1s) }
-    tab.finger_move(css(editor), x + reach * (rng.float() - 0.5), y + reach * (rng.float() - 0.5))
+    (right, down) = (reach * (rng.float() - 0.5), reach * (rng.float() - 0.5))
+
+    // A finger can't leave the screen.
+    tab.finger_move(css(editor), (x + right).clamp(0.0, 360.0), (y + down).clamp(0.0, 360.0))
     if rng.below(4) == 0 { tab.cancel_touch() } else { tab.finger_up() }
     expect tab.is_disabled("Undo") and tab.count(css("{editor} .paint-zone")) == 2
   }
+}
+
+test "the switch gives a finger one drag, which is one step to undo" {
+  set_time_limit(120s)
+  tab = open_landscape()
+  tab.tap(switch)
+  expect swipe(tab, on_paint, 0.0, -100.0) == 0.0
+  expect paint_place(tab) == ["125", "240"] and not tab.is_checked(switch)
+  expect swipe(tab, on_paint, 0.0, -100.0) > 50.0 and paint_place(tab) == ["125", "240"]
+  tab.click("Undo")
+  expect paint_place(tab) == ["125", "120"] and not tab.is_checked(switch)
+
+  tab.tap(switch)
+  _ = swipe(tab, on_frame, 8.0, -100.0)
+  expect tab.count(css(".zone")) == 2 and not tab.is_checked(switch)
+}
+
+type Ending = cancelled | escape | other_face | other_step | reload
+
+test "the switch goes off with a drag that's called off, and when the face is left" {
+  set_time_limit(120s)
+  tab = open_phone()
+  tab.tap(switch)
+  for ending in Ending.all {
+    expect tab.is_checked(switch)
+    match ending {
+      :cancelled | :escape => {
+        tab.finger_down(css(editor), 180.0, 150.0)
+        tab.finger_move(css(editor), 180.0, 100.0)
+        if ending == :cancelled {
+          tab.cancel_touch()
+        } else {
+          tab.press_in(css(editor), "escape")
+          tab.finger_up()
+        }
+      }
+      :other_face => for face in ["Back", "Front"] { tab.click(face) }
+      :other_step => for step in ["Foam", "Object"] { go_to(tab, step) }
+      :reload => tab.reload()
+    }
+
+    expect not tab.is_checked(switch) and tab.is_disabled("Undo")
+    tab.tap(switch)
+  }
+}
+
+test "a tap isn't the one drag, and a second finger doesn't get one of its own" {
+  set_time_limit(120s)
+  tab = open_landscape()
+  tab.tap(switch)
+  tab.tap(css(editor))
+  expect tab.is_checked(switch)
+
+  tab.finger_down(css(editor), on_paint.0, on_paint.1)
+  tab.finger_down(css(editor), on_frame.0, on_frame.1, finger: 2)
+  tab.finger_move(css(editor), on_paint.0, 80.0)
+  tab.finger_up()
+  tab.finger_move(css(editor), 200.0, 100.0, finger: 2)
+  tab.finger_up(finger: 2)
+  expect tab.count(css(".zone")) == 1 and paint_place(tab) == ["125", "240"]
+}
+
+test "a mouse drags whatever the switch says, and leaves it as it is" {
+  set_time_limit(120s)
+  is_on = each(false, true)
+  tab = open_landscape()
+  if is_on { tab.tap(switch) }
+  tab.point_at(css(editor), on_paint.0, on_paint.1)
+  tab.pointer_down()
+  tab.point_at(css(editor), on_paint.0, 80.0)
+  tab.pointer_up()
+  expect paint_place(tab) == ["125", "240"] and tab.is_checked(switch) == is_on
+}
+
+test "the switch shows only on a touch screen" {
+  set_time_limit(120s)
+  (phone, desk) = (open_phone(), test_tabs.open_tab("/", browser: "desk"))
+  expect phone.is_visible(switch) and not desk.is_visible(switch)
 }
