@@ -1,5 +1,7 @@
-import test_tabs { BrowserTab, open_tab, role }
+import random
+import test_tabs { BrowserTab, css, open_tab, role }
 import ../helpers { dangers, enter, go_to, gross_weight, worst_shock }
+import ../selection { Step }
 
 with test_tabs
 
@@ -48,4 +50,101 @@ test "a figure with a unit is refused, even the field's own" {
     expect is_named_by_notice(tab, label) and tab.value(label) == before
     tab.click("Dismiss")
   }
+}
+
+// Every field on this step that's typed in, and isn't for a name. They're found by the Tab key, so
+// one that's added later is among them.
+fn number_fields(tab: BrowserTab) -> List<Text> {
+  var labels = List<Text>()
+  tab.focus(css("[role=tab][aria-selected=true]"))
+  tab.press("tab")
+  while tab.count(css(".bench :focus")) == 1 {
+    if tab.count(css("input:focus:not([type=checkbox])")) == 1 {
+      labels.push(tab.name_of(css(":focus")))
+    }
+
+    tab.press("tab")
+  }
+
+  labels.filter(label => not label.starts_with("Name"))
+}
+
+test "no field for a number takes an entry that has anything else in it, typed or pasted" {
+  set_time_limit(120s)
+  (step, is_pasted) = (each(Step.all), each(false, true))
+  tab = open_at(step.label)
+  labels = number_fields(tab)
+  expect labels.size >= match step {
+    :object => 9
+    :route => 14
+    else => 0
+  }
+
+  var rng = random.new(1)
+  words = ["mm", "kg", "G", "in", "\"", "'", "\u{2033}", "%", "e", "x", "about", "½", "厘米"]
+  for label in labels {
+    // Every field would take 150 by itself.
+    for shape in ["150 _", "150_", "_ 150", "15_0", "_"] {
+      text = shape.replace("_", words[rng.below(words.size)])
+      before = tab.value(label)
+      tab.type(label, if is_pasted { "" } else { text })
+      if is_pasted { tab.paste(label, text) }
+      tab.press(["enter", "tab"][rng.below(2)])
+      expect tab.is_disabled("Undo") and tab.value(label) == before
+      expect is_named_by_notice(tab, label)
+      tab.click("Dismiss")
+    }
+  }
+}
+
+test "a plain number is taken, however it's spaced or grouped" {
+  (label, text, taken) = each(
+    ("Width, mm", "1200", "1200"),
+    ("Width, mm", "1,200", "1200"),
+    ("Width, mm", "1 200", "1200"),
+    ("Width, mm", " 150 ", "150"),
+    ("Width, mm", "+150", "150"),
+    ("Width, mm", "150.", "150"),
+    ("Width, mm", "10", "10"),
+    ("Width, mm", "5,000", "5000"),
+    ("Weight, kg", ".5", "0.50"),
+    ("Weight, kg", "0.01", "0.01"),
+    ("Weight, kg", "1,000", "1000.00"),
+    ("Weight, kg", "1,000.00", "1000.00"),
+    ("Fragility, G", "", ""),
+  )
+  tab = open_at("Object")
+  enter(tab, label, text)
+  expect tab.count(role(:alert)) == 0
+  tab.reload()
+  expect tab.value(label) == taken
+}
+
+test "a weight may have decimals" {
+  tab = open_at("Object")
+  enter(tab, "Weight, kg", "13.6")
+  expect gross_weight(tab)[0] == "46.38 kg"
+}
+
+test "each field's limits are given when they're passed" {
+  (step, label, low, high, under, over) = each(
+    ("Object", "Width, mm", "10", "5000", "9", "5001"),
+    ("Object", "Depth, mm", "10", "5000", "-10", "5001"),
+    ("Object", "Height, mm", "10", "5000", "9", "5001"),
+    ("Object", "Weight, kg", "0.01", "1000", "0", "1001"),
+    ("Object", "Fragility, G", "10", "200", "9", "201"),
+    ("Object", "Wide", "1", "5000", "0", "5001"),
+    ("Object", "High", "1", "5000", "0", "99999999999999999999"),
+    ("Route", "Width of Lorry", "100", "20000", "99", "20001"),
+    ("Route", "Height of Lorry", "100", "20000", "99", "20001"),
+    ("Route", "Depth of Lorry", "100", "20000", "99", "20001"),
+    ("Route", "Trolley height, mm", "0", "5000", "-1", "5001"),
+    ("Route", "Drop height, mm", "100", "1500", "99", "1501"),
+  )
+  tab = open_at(step)
+  enter(tab, label, under)
+  expect tab.has_text(role(:alert), "{label}: Value must be greater than or equal to {low}.")
+  enter(tab, label, over)
+  expect tab.has_text(role(:alert), "{label}: Value must be less than or equal to {high}.")
+  expect tab.is_disabled("Undo")
 }
