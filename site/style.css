@@ -76,7 +76,9 @@ svg .paint-zone { fill: url(#hatching); stroke: var(--untouchable); stroke-width
 
 .bench { border: 1px solid var(--rule); border-radius: 12px; background: #fffefb }
 .fields { display: grid; grid-template-columns: repeat(4, minmax(0, 1fr)); gap: 0.75rem }
-.bench input:invalid { border-color: var(--untouchable); outline-color: var(--untouchable); background: #fdf0ec }
+.refusals { position: fixed; inset: auto 0.75rem 1rem; z-index: 10; width: fit-content; max-height: 40vh; margin: auto; overflow: auto; border-radius: var(--radius); background: var(--ink); color: white }
+.refusals p { display: flex; gap: 1rem; align-items: center; justify-content: space-between; margin: 0.6rem 1rem; overflow-wrap: anywhere }
+.refusals button { flex: none; color: inherit }
 .fields .triple { grid-column: span 3 }
 .fields :is(input, select) { width: 100%; min-width: 0 }
 .explained { display: flex; flex-wrap: wrap; gap: 0.4rem 0.75rem; align-items: center }

@@ -6,6 +6,7 @@ import widgets/tooltips
 import ./selection { Step }
 import ./views/foam_step { FoamStep }
 import ./views/cutaway_view { Cutaway, Hatching }
+import ./views/number_field { Refusals }
 import ./views/object_step { ObjectStep }
 import ./views/summary { Figures, Findings }
 import ./views/toolbar { Toolbar }
@@ -59,6 +60,7 @@ view Page() {
       <section id="bench" class="bench" aria-label="The design"><Steps/></section>
     </main>
     <Hatching/>
+    <Refusals/>
     <toasts.ToastList/>
     <tooltips.Tooltips/>
   </div>

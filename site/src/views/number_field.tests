@@ -148,3 +148,29 @@ test "each field's limits are given when they're passed" {
   expect tab.has_text(role(:alert), "{label}: Value must be less than or equal to {high}.")
   expect tab.is_disabled("Undo")
 }
+
+test "a notice stays while she goes on to other fields and steps, until its own is put right" {
+  tab = open_at("Object")
+  enter(tab, "Width, mm", "42 cm")
+  enter(tab, "Depth, mm", "300")
+  enter(tab, "Height, mm", "640.5")
+  tab.type("Weight, kg", "13.605")
+  go_to(tab, "Foam")
+  expect tab.texts(css("[role=alert] span")) == [
+    "Width, mm: Enter just a number, with no unit.",
+    "Height, mm: Enter a whole number.",
+    "Weight, kg: Enter at most 2 decimal places.",
+  ]
+
+  go_to(tab, "Object")
+  enter(tab, "Width, mm", each("430", "420"))
+  expect tab.count(role(:alert)) == 2 and not is_named_by_notice(tab, "Width, mm")
+}
+
+test "a phone offers its number keys for every one of them" {
+  tab = open_at(each("Object", "Route"))
+  for label in number_fields(tab) {
+    expect tab.attribute(label, "inputmode")
+      == if label == "Weight, kg" { "decimal" } else { "numeric" }
+  }
+}

@@ -1,8 +1,10 @@
 // The object's size and weight, and how it lies.
 import icons { Icon }
 import ../rules/design { Sketch, max_fragility, max_length, min_fragility, min_length }
+import ../rules/entry { Limits }
 import ../rules/turning
 import ../workshop { change }
+import ./number_field { NumberField, WholeField }
 import ./zones { Zones }
 
 table sketch_label(sketch: Sketch) -> Str {
@@ -30,43 +32,41 @@ pub view ObjectStep() {
     </label>
     <label>
       "Width, mm"
-      <input
-        type="number"
-        min={min_length}
-        max={max_length}
-        value={@object.width}
+      <WholeField
+        label="Width, mm"
+        low={min_length}
+        high={max_length}
+        shown={@object.width}
         on.change={change(it => it.object.width = value)}
       />
     </label>
     <label>
       "Depth, mm"
-      <input
-        type="number"
-        min={min_length}
-        max={max_length}
-        value={@object.depth}
+      <WholeField
+        label="Depth, mm"
+        low={min_length}
+        high={max_length}
+        shown={@object.depth}
         on.change={change(it => it.object.depth = value)}
       />
     </label>
     <label>
       "Height, mm"
-      <input
-        type="number"
-        min={min_length}
-        max={max_length}
-        value={@object.height}
+      <WholeField
+        label="Height, mm"
+        low={min_length}
+        high={max_length}
+        shown={@object.height}
         on.change={change(it => it.object.height = value)}
       />
     </label>
     <label>
       "Weight, kg"
-      <input
-        type="number"
-        min="0.01"
-        max="1000"
-        step="0.01"
-        value={@object.weight}
-        on.change={change(it => it.object.weight = value)}
+      <NumberField
+        label="Weight, kg"
+        limits={Limits { low: 0.01, high: 1000.0, places: 2 }}
+        shown="{@object.weight}"
+        on.change={if value is some(weight) { change(it => it.object.weight = weight) }}
       />
     </label>
   </div>
@@ -89,14 +89,15 @@ pub view ObjectStep() {
   <div class="explained">
     <label class="beside">
       "Fragility, G"
-      <input
-        type="number"
+      <WholeField
+        label="Fragility, G"
         placeholder="None"
         aria-describedby="fragility-samples"
-        min={min_fragility}
-        max={max_fragility}
-        value={@object.fragility}
+        low={min_fragility}
+        high={max_fragility}
+        shown={@object.fragility}
         on.change={change(it => it.object.fragility = value)}
+        on.clear={change(it => it.object.fragility = none)}
       />
     </label>
     <small id="fragility-samples" class="muted">

@@ -4,6 +4,7 @@ import extra/sortable { Sortable }
 import ../rules/design { Door, max_drop, max_length, max_opening, min_drop, min_opening }
 import ../workshop
 import ./doorway { Doorways }
+import ./number_field { WholeField }
 
 pub view RouteStep() {
   live route = workshop.plan.route
@@ -40,21 +41,21 @@ pub view RouteStep() {
     </button>
     <label class="beside">
       "Trolley height, mm"
-      <input
-        type="number"
-        min="0"
-        max={max_length}
-        value={@route.trolley}
+      <WholeField
+        label="Trolley height, mm"
+        low={0}
+        high={max_length}
+        shown={@route.trolley}
         on.change={workshop.change(it => it.route.trolley = value)}
       />
     </label>
     <label class="beside">
       "Drop height, mm"
-      <input
-        type="number"
-        min={min_drop}
-        max={max_drop}
-        value={@route.drop}
+      <WholeField
+        label="Drop height, mm"
+        low={min_drop}
+        high={max_drop}
+        shown={@route.drop}
         on.change={workshop.change(it => it.route.drop = value)}
       />
     </label>
@@ -83,36 +84,34 @@ view DoorFields(door: Door) {
     />
     <div>
       <label class="beside">
-        <input
-          type="number"
-          aria-label="Width of {door.title()}"
-          min={min_opening}
-          max={max_opening}
-          value={door.width}
+        <WholeField
+          label="Width of {door.title()}"
+          low={min_opening}
+          high={max_opening}
+          shown={door.width}
           on.change={change(door.id, it => it.width = value)}
         />
         "wide"
       </label>
       <label class="beside">
-        <input
-          type="number"
-          aria-label="Height of {door.title()}"
-          min={min_opening}
-          max={max_opening}
-          value={door.height}
+        <WholeField
+          label="Height of {door.title()}"
+          low={min_opening}
+          high={max_opening}
+          shown={door.height}
           on.change={change(door.id, it => it.height = value)}
         />
         "high"
       </label>
       <label class="beside">
-        <input
-          type="number"
-          aria-label="Depth of {door.title()}"
+        <WholeField
+          label="Depth of {door.title()}"
           placeholder="No limit"
-          min={min_opening}
-          max={max_opening}
-          value={door.depth}
+          low={min_opening}
+          high={max_opening}
+          shown={door.depth}
           on.change={change(door.id, it => it.depth = value)}
+          on.clear={change(door.id, it => it.depth = none)}
         />
         "deep"
       </label>

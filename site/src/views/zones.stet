@@ -7,6 +7,7 @@ import ../selection
 import ../workshop
 import ./face_editor { FaceEditor }
 import ./faces { FacePicker }
+import ./number_field { WholeField }
 
 pub view Zones() {
   live face = selection.face
@@ -77,21 +78,21 @@ view ZoneFields(zone: Zone, number: Int) {
       <PlaceField label="Up" at={zone.y} on.move={change(zone.id, it => it.y = value)}/>
       <label>
         "Wide"
-        <input
-          type="number"
-          min="1"
-          max={max_length}
-          value={zone.width}
+        <WholeField
+          label="Wide"
+          low={1}
+          high={max_length}
+          shown={zone.width}
           on.change={change(zone.id, it => it.width = value)}
         />
       </label>
       <label>
         "High"
-        <input
-          type="number"
-          min="1"
-          max={max_length}
-          value={zone.height}
+        <WholeField
+          label="High"
+          low={1}
+          high={max_length}
+          shown={zone.height}
           on.change={change(zone.id, it => it.height = value)}
         />
       </label>
@@ -101,7 +102,7 @@ view ZoneFields(zone: Zone, number: Int) {
 
 // It shows wherever a turn has left an area, but takes only a place that could be on a face.
 view PlaceField(label: Str, at: Position, on.move: Offset) {
-  fn take_entry(typed: Position) {
+  fn take_entry(typed: Int) {
     place = Offset.of(typed)
       else return toasts.show("{label}: Value must be from 0 to {max_length}.", kind: :error)
     on.move(place)
@@ -109,6 +110,6 @@ view PlaceField(label: Str, at: Position, on.move: Offset) {
 
   <label>
     {label}
-    <input type="number" min="0" max={max_length} value={at} on.change={take_entry(value)}/>
+    <WholeField label={label} shown={at} on.change={take_entry(value)}/>
   </label>
 }
