@@ -1,0 +1,52 @@
+import csv
+import test_tabs { BrowserTab, css, open_tab }
+import ./helpers { dangers, go_to, is_all_clear, open_example, set_drop, set_fragility }
+
+const samples = "The foam figures are samples, and the crate's strength isn't checked."
+
+// The rows after the cuts, each as its mark and its words.
+fn last_rows(file: Str) -> List<Text> {
+  rows = csv.rows(file, ',') catch _ { panic("the file is well formed") }
+  first = rows.find_where(row => row[0] is "Warning" | "Note") else rows.size
+  rows[first..].map(row => {
+    expect row.size == 8 and row[1..7].all(cell => cell.is_empty())
+    "{row[0]}: {row[7]}"
+  })
+}
+
+fn downloaded_rows(tab: BrowserTab) -> List<Text> {
+  go_to(tab, "Cutting list")
+  tab.click("Download CSV")
+  last_rows(tab.downloads().last()?.text() else panic("nothing was downloaded"))
+}
+
+fn under_findings(tab: BrowserTab) -> List<Text> { tab.texts(css(".findings + p")) }
+
+test "the clock's papers give the drop that its all-clear or its dangers came from" with test_tabs {
+  set_time_limit(120s)
+  (drop, danger_count) = each(("300", 0), ("1,200", 6))
+  tab = open_tab("/")
+  set_fragility(tab, "25")
+  set_drop(tab, drop)
+  expect dangers(tab).size == danger_count and is_all_clear(tab) == (danger_count == 0)
+
+  line = "Drop height {drop} mm, trolley height 150 mm. {samples}"
+  expect under_findings(tab) == [line]
+  expect downloaded_rows(tab)
+    == dangers(tab).map(it => "Warning: {it}")
+      + ["Note: Bracket clock, about 1780", "Note: Keep upright", "Note: {line}"]
+  tab.set_printing(true)
+  expect under_findings(tab) == [line] and tab.is_visible(line)
+}
+
+test "the file says that an untitled object is packed upside down" with test_tabs {
+  tab = open_tab("/")
+  open_example(tab, "Untitled object")
+  tab.click("Keep upright")
+  for _ in 0..2 { tab.click("Quarter turn") }
+  expect downloaded_rows(tab) == [
+    "Note: Untitled object",
+    "Note: Packed upside down",
+    "Note: Drop height 750 mm, trolley height 0 mm. {samples}",
+  ]
+}
