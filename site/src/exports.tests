@@ -1,6 +1,10 @@
 import csv
+import json
 import test_tabs { BrowserTab, css, open_tab }
+import ./examples
 import ./helpers { dangers, go_to, is_all_clear, open_example, set_drop, set_fragility }
+import ./rules/design { Design, Fragility, Object, Route, Turn }
+import ./selection { Step }
 
 const samples = "The foam figures are samples, and the crate's strength isn't checked."
 
@@ -10,7 +14,7 @@ fn last_rows(file: Str) -> List<Text> {
   first = rows.find_where(row => row[0] is "Warning" | "Note") else rows.size
   rows[first..].map(row => {
     expect row.size == 8 and row[1..7].all(cell => cell.is_empty())
-    "{row[0]}: {row[7]}"
+    "{row[0]}: {csv.unescape_formula(row[7])}"
   })
 }
 
@@ -49,4 +53,40 @@ test "the file says that an untitled object is packed upside down" with test_tab
     "Note: Packed upside down",
     "Note: Drop height 750 mm, trolley height 0 mm. {samples}",
   ]
+}
+
+fn basis_of(route: Route) -> Text {
+  (drop, trolley) = (route.drop.with_commas(), route.trolley.with_commas())
+  "Drop height {drop} mm, trolley height {trolley} mm. {samples}"
+}
+
+test "any design's file ends with its findings, its name, how it travels and its route's figures" (
+  name: Text,
+  fragility: Fragility?,
+  keeps_upright: Bool,
+  turn: Turn,
+  route: Route,
+) {
+  object = Object { ..examples.clock.object, name, fragility, keeps_upright, turn }
+  made = crate.build(Design { ..examples.clock, object, route })
+  var expected = findings.about(made).map(it => "Warning: {it.headline} {it.detail}")
+  expected.push("Note: {object.title()}")
+  if keeps_upright { expected.push("Note: Keep upright") }
+  if words.how_packed(turn) is some(how) { expected.push("Note: {how}") }
+  expected.push("Note: {basis_of(route)}")
+  expect last_rows(cutting_csv(made)) == expected
+}
+
+test "every step of every example is printed with its route's figures" with test_tabs {
+  set_time_limit(120s)
+  example = each(examples.all)
+  tab = open_tab("/")
+  tab.store(:local, "design", json.encode(example))
+  for step in Step.all {
+    go_to(tab, step.label)
+    for is_printing in [true, false] {
+      tab.set_printing(is_printing)
+      expect under_findings(tab) == [basis_of(example.route)]
+    }
+  }
 }
