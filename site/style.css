@@ -68,6 +68,7 @@ svg .paint-zone { fill: url(#hatching); stroke: var(--untouchable); stroke-width
 .findings li { display: flex; gap: 0.6rem; align-items: center; padding: 0.55rem 0.75rem; border-radius: var(--radius); background: color-mix(in srgb, var(--tone) 7%, white); box-shadow: inset 0 0 0 1px color-mix(in srgb, var(--tone) 35%, white) }
 .findings p { flex: 1; margin: 0; overflow-wrap: anywhere }
 .findings svg, .findings strong { flex: none; color: var(--tone) }
+.basis { margin: 0; font-size: 0.82rem; break-before: avoid }
 .is-sound, .is-clear { --tone: var(--good) }
 .is-warning, .is-tight, .is-tipped { --tone: var(--caution) }
 .is-danger, .is-blocked { --tone: var(--untouchable) }

@@ -50,6 +50,12 @@ pub table how_packed(turn: Turn) -> Str? {
   :top_left    => "Packed with its top to the left"
 }
 
+// What a crate's findings rest on. It goes wherever they do.
+pub fn basis(of: Crate) -> Text {
+  "Drop height {mm(of.drop)}, trolley height {mm(of.trolley)}. "
+    + "The foam figures are samples, and the crate's strength isn't checked."
+}
+
 // The least room that's left, or else each way in which the crate is stopped.
 pub fn clearance(passage: Passage) -> Text {
   if passage.fits() {

@@ -1,6 +1,6 @@
 // Works out the whole crate from a design.
 import ./block { Block, Face, Point }
-import ./design { Design, DropHeight, Hundredths, Object, Packing, Zone }
+import ./design { Design, DropHeight, Hundredths, Object, Offset, Packing, Zone }
 import ./doors { Passage }
 import ./foam { Foam, Thickness }
 import ./layers { Layer, Stack }
@@ -150,6 +150,7 @@ pub fn foam_that_works(object: Object, packing: Packing, face: Face) -> Foam? {
 pub type Crate {
   pub readonly object: Object,
   pub readonly drop: DropHeight,
+  pub readonly trolley: Offset,
   pub readonly stack: Stack,
   pub readonly cushions: List<Cushion>,
   pub readonly parts: List<Part>,
@@ -177,7 +178,7 @@ pub fn build(plan: Design) -> Crate {
   }
 
   claim result.object == plan.object and result.stack.object == plan.object.block()
-  claim result.drop == plan.route.drop
+  claim result.drop == plan.route.drop and result.trolley == plan.route.trolley
   claim every it in result.cushions { it.is_for(plan.object, plan.packing) }
   claim every it in result.cushions { it.follows_its_pair(plan.object, plan.packing) }
   claim every it in result.cushions { it.is_judged_fairly(plan.object) }
@@ -223,6 +224,7 @@ pub fn build(plan: Design) -> Crate {
   Crate {
     object: plan.object,
     drop: plan.route.drop,
+    trolley: plan.route.trolley,
     stack,
     parts: all_parts(plan.object, stack, plan.packing, cushions),
     cushions,

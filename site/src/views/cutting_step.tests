@@ -59,7 +59,7 @@ test "the file warns of a blocked door, whose name isn't run as a formula" {
   enter(tab, "Width of Lorry", "500")
   enter(tab, "Name of Lorry", "=A1")
   go_to(tab, "Cutting list")
-  expect downloaded_lines(tab).last()
+  expect downloaded_lines(tab).last_where(line => not line.starts_with("Note,"))
     == "Warning,,,,,,,'=A1: 14 mm too narrow. It won't pass upright, and mustn't be tipped."
 }
 

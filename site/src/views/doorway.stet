@@ -28,10 +28,10 @@ table arrows(up: Axis, across: Axis) -> Str {
   _       | _       => "lid"
 }
 
-pub view Doorways(of: Crate, trolley: Int) {
+pub view Doorways(of: Crate) {
   live tightest = doors.tightest(of.passages)
   live extents = of.passages.flat_map(passage => {
-    seen = silhouette(of.stack.outside, passage, trolley)
+    seen = silhouette(of.stack.outside, passage, of.trolley)
     [passage.door.width, passage.door.height, seen.width, seen.top()]
   })
 
@@ -41,7 +41,7 @@ pub view Doorways(of: Crate, trolley: Int) {
   <ol class="doorways" aria-label="The journey">
     for passage in of.passages key passage.door.id {
       <li class="is-{passage.verdict().name}">
-        <Doorway passage={passage} seen={silhouette(of.stack.outside, passage, trolley)} fit={fit}/>
+        <Doorway passage={passage} seen={silhouette(of.stack.outside, passage, of.trolley)} fit={fit}/>
         <b>{passage.door.title()}</b>
         if passage.door.depth is some(depth) { <span>"{words.mm(depth)} deep"</span> }
         <strong>{words.clearance(passage)}</strong>

@@ -20,7 +20,7 @@ pub view RouteStep() {
       " Give each door's clear opening in mm. For a lift or a lorry, give the clear depth behind it too."
     </p>
   </hgroup>
-  <Doorways of={workshop.built} trolley={@route.trolley}/>
+  <Doorways of={workshop.built}/>
   if @route.doors.is_empty() {
     <p class="empty">"Add each door, lift and vehicle between the store and the gallery."</p>
   }

@@ -76,4 +76,5 @@ pub view Findings(of: Crate) {
       </li>
     }
   </ul>
+  <p class="basis">{words.basis(of)}</p>
 }
