@@ -212,3 +212,21 @@ test "a design that was saved before doors had depths opens with none" {
   expect tab.texts(css(".doorways :is(b, span)")) == ["Goods lift", "Lorry"]
   expect tab.value("Depth of Goods lift") == "" and tab.value("Depth of Lorry") == ""
 }
+
+test "a door that blocks the crate is blamed for no more than it has to be" {
+  (width, height, depth, clearance, side) = each(
+    (700, 900, some(600), "199 mm too low", "front"),
+    (640, 900, some(600), "14 mm too narrow and 199 mm too low", "front"),
+    (700, 1099, some(654), "nothing to spare in height", "front"),
+    (700, 900, none, "199 mm too low", "end"),
+    (500, 900, some(600), "14 mm too narrow, 199 mm too low and 54 mm too shallow", "end"),
+    (700, 1200, some(600), "46 mm to spare in width", "front"),
+  )
+  tab = open_route()
+  enter(tab, "Width of Store room", "{width}")
+  enter(tab, "Height of Store room", "{height}")
+  if depth is some(behind) { enter(tab, "Depth of Store room", "{behind}") }
+  expect tab.texts(css(".doorways li:first-child :is(strong, small)"))
+    == [clearance, "Upright, {side} first"]
+  expect headlines(tab) == ["Store room: {clearance}."]
+}
