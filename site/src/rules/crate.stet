@@ -211,6 +211,10 @@ pub fn build(plan: Design) -> Crate {
       and it.is_best(result.stack.outside, plan.object.keeps_upright, plan.route.trolley)
   }
 
+  claim every it in result.passages {
+    it.is_nearest_miss(result.stack.outside, plan.object.keeps_upright, plan.route.trolley)
+  }
+
   claim if plan.object.keeps_upright {
     every it in result.passages { it.pose.up == :height }
   }

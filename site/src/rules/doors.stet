@@ -94,6 +94,44 @@ pub spec fn Passage.is_best(self, crate: Block, keeps_upright: Bool, trolley: In
   }
 }
 
+// What's to spare this way round in width, in height and in any depth.
+spec fn figures(
+  crate: Block,
+  trolley: Int,
+  door: Door,
+  up: Axis,
+  across: Axis,
+) -> (Int, Int, Int?) {
+  (
+    door.width - crate.length(across),
+    door.height - trolley - crate.length(up),
+    if door.depth is some(depth) { depth - length_along(crate, up, across) } else { none },
+  )
+}
+
+spec fn how_many_under(of: (Int, Int, Int?), bar: Int) -> Int {
+  [of.0 < bar, of.1 < bar, of.2 is some(behind) and behind < bar].count(it => it)
+}
+
+// If the door blocks the crate, no allowed way round that's as good on its worst figure is better
+// on its next worst. So wherever two of this one's figures are under a bar, two of that one's are.
+// With the bar at 1, a door is never blamed for several faults where such a way has just one.
+pub spec fn Passage.is_nearest_miss(self, crate: Block, keeps_upright: Bool, trolley: Int) -> Bool {
+  ours = (@spare_width, @spare_height, @spare_depth)
+  @fits() or every up: Axis {
+    every across: Axis {
+      theirs = figures(crate, trolley, @door, up, across)
+      if up != across
+          and (up == :height or not keeps_upright)
+          and how_many_under(theirs, @spare()) == 0 {
+        every bar: Int {
+          how_many_under(ours, bar) < 2 or how_many_under(theirs, bar) >= 2
+        }
+      }
+    }
+  }
+}
+
 fn attempt(crate: Block, trolley: Int, door: Door, pose: Pose) -> Passage {
   spare_width = door.width - crate.length(pose.across)
   spare_height = door.height - trolley - crate.length(pose.up)
@@ -120,6 +158,7 @@ fn pass(crate: Block, keeps_upright: Bool, trolley: Int, door: Door) -> Passage 
 
   claim result.door == door and result.measures(crate, trolley)
   claim result.is_best(crate, keeps_upright, trolley)
+  claim result.is_nearest_miss(crate, keeps_upright, trolley)
 
   upright =
     roomier(attempt(crate, trolley, door, :end_first), attempt(crate, trolley, door, :front_first))
@@ -143,6 +182,7 @@ pub fn travel(crate: Block, keeps_upright: Bool, route: Route) -> List<Passage> 
     passage.measures(crate, route.trolley) and passage.is_best(crate, keeps_upright, route.trolley)
   }
 
+  claim every passage in result { passage.is_nearest_miss(crate, keeps_upright, route.trolley) }
   claim if keeps_upright {
     every passage in result { passage.pose.up == :height }
   }

@@ -41,7 +41,11 @@ pub view Doorways(of: Crate) {
   <ol class="doorways" aria-label="The journey">
     for passage in of.passages key passage.door.id {
       <li class="is-{passage.verdict().name}">
-        <Doorway passage={passage} seen={silhouette(of.stack.outside, passage, of.trolley)} fit={fit}/>
+        <Doorway
+          passage={passage}
+          seen={silhouette(of.stack.outside, passage, of.trolley)}
+          fit={fit}
+        />
         <b>{passage.door.title()}</b>
         if passage.door.depth is some(depth) { <span>"{words.mm(depth)} deep"</span> }
         <strong>{words.clearance(passage)}</strong>
