@@ -109,24 +109,23 @@ spec fn figures(
   )
 }
 
-spec fn how_many_under(of: (Int, Int, Int?), bar: Int) -> Int {
-  [of.0 < bar, of.1 < bar, of.2 is some(behind) and behind < bar].count(it => it)
+spec fn worst(of: (Int, Int, Int?)) -> Int { min(min(of.0, of.1), of.2 else of.0) }
+
+// What's left of three figures without the worst and the best, or else the better of two.
+spec fn second_worst(of: (Int, Int, Int?)) -> Int {
+  third = of.2 else return max(of.0, of.1)
+  of.0 + of.1 + third - worst(of) - max(max(of.0, of.1), third)
 }
 
 // If the door blocks the crate, no allowed way round that's as good on its worst figure is better
-// on its next worst. So wherever two of this one's figures are under a bar, two of that one's are.
-// With the bar at 1, a door is never blamed for several faults where such a way has just one.
+// on its next worst. So a door is never blamed for several faults where such a way has just one.
 pub spec fn Passage.is_nearest_miss(self, crate: Block, keeps_upright: Bool, trolley: Int) -> Bool {
   ours = (@spare_width, @spare_height, @spare_depth)
   @fits() or every up: Axis {
     every across: Axis {
       theirs = figures(crate, trolley, @door, up, across)
-      if up != across
-          and (up == :height or not keeps_upright)
-          and how_many_under(theirs, @spare()) == 0 {
-        every bar: Int {
-          how_many_under(ours, bar) < 2 or how_many_under(theirs, bar) >= 2
-        }
+      if up != across and (up == :height or not keeps_upright) and worst(theirs) >= worst(ours) {
+        second_worst(theirs) <= second_worst(ours)
       }
     }
   }
@@ -139,8 +138,20 @@ fn attempt(crate: Block, trolley: Int, door: Door, pose: Pose) -> Passage {
   Passage { door, pose, spare_width, spare_height, spare_depth }
 }
 
+fn Passage.next_worst(self) -> Int {
+  claim result == second_worst((@spare_width, @spare_height, @spare_depth))
+
+  (less, more) = (min(@spare_width, @spare_height), max(@spare_width, @spare_height))
+  if @spare_depth is some(behind) { behind.clamp(less, more) } else { more }
+}
+
+// The next worst figure counts only where the crate is blocked.
+fn Passage.rank(self) -> (Int, Int, Int) {
+  (@spare(), if @fits() { 0 } else { @next_worst() }, @spare_width)
+}
+
 fn roomier(take a: Passage, take b: Passage) -> Passage {
-  if (b.spare(), b.spare_width) > (a.spare(), a.spare_width) { b } else { a }
+  if b.rank() > a.rank() { b } else { a }
 }
 
 // The best way through a door, or the nearest miss.

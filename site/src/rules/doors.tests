@@ -43,6 +43,25 @@ test "of two ways round with the same headroom, the one with more width is taken
   expect (passage.pose, passage.spare_width, passage.spare_height) == (:front_first, 800, 10)
 }
 
+test "the next worst figure settles a tie only at a door that blocks the crate" {
+  // End first there's 600 to spare in width and 20 in depth, and front first 100 and 520.
+  lift = Door { ..door(1300, 2110), depth: 1220 }
+  expect pass(tall, true, 0, lift).pose == :end_first
+  expect pass(tall, true, 10, lift).pose == :front_first
+}
+
+test "of two misses that tie on their next worst too, the one with more width is taken" {
+  lift = Door { ..door(1300, 2000), depth: 1300 }
+  expect pass(tall, true, 0, lift).pose == :end_first
+  expect pass(Block.sized(700, 1200, 2100), true, 0, lift).pose == :front_first
+}
+
+test "a crate that may be tipped is reported the way up that misses by least" {
+  // Several ways round it's 100 mm too narrow. Upright it's 100 mm too low as well.
+  missed = pass(tall, false, 0, door(600, 2000))
+  expect (missed.pose, missed.spare_width, missed.spare_height) == (:on_end_edgeways, -100, 800)
+}
+
 test "a crate needs room in width and in depth the same way round" {
   // End first it's narrow enough but too long, and front first it's short enough but too wide.
   missed = pass(tall, true, 0, Door { ..door(1100, 2500), depth: 1150 })
