@@ -1,6 +1,7 @@
 import random
 import ./rules/design { Door, Hundredths, Kilograms, Length }
 import ./rules/doors { Pose }
+import ./rules/fixtures { add_random_zone, plain_object }
 import ./rules/foam { Thickness }
 import ./rules/rect { Rect }
 
@@ -42,29 +43,15 @@ test "depth comes after width and height, in a tie and in a list of faults" {
 
 // An object whose front is up to `sides` of the smallest pads each way, and which weighs up to what
 // sixteen of them can carry. Light ones are the likeliest.
-fn drawn_object(seed: u32, packing: Packing, sides: Int) -> Object {
+fn object_for_few_pads(seed: u32, packing: Packing, sides: Int) -> Object {
   var rng = random.new(seed)
   thickness = packing.thickness_for(:front)
   (side, rating) = (thickness.mm, foam.rating(packing.foam_for(:front), thickness))
   (width, height) = (Length(10 + rng.below(sides * side)), Length(10 + rng.below(sides * side)))
   most_grams = (1 << rng.below(5)) * side * side * rating.high / 9810
   weight = Kilograms(Hundredths.units(1 + rng.below(most_grams / 10)))
-  var object = Object {
-    name: "",
-    width,
-    depth: 100,
-    height,
-    weight,
-    keeps_upright: true,
-    zones: [],
-  }
-
-  for _ in 0..rng.below(3) {
-    (x, y) = (rng.below(width), rng.below(height))
-    area = Rect { x, y, width: 1 + rng.below(width - x), height: 1 + rng.below(height - y) }
-    object.add_zone(:front, area)
-  }
-
+  var object = plain_object(width, 100, height, weight)
+  for _ in 0..rng.below(3) { add_random_zone(edit object, :front, edit rng) }
   object
 }
 
@@ -96,7 +83,7 @@ test "pads that span under a quarter get a warning, and never where four would d
   seed: u32,
   packing: Packing,
 ) {
-  front = crate.cushion(drawn_object(seed, packing, each(3, 8, 40)), packing, :front)
+  front = crate.cushion(object_for_few_pads(seed, packing, each(3, 8, 40)), packing, :front)
   if front.is_flagged() { return }
   (need, side) = (front.need, front.need.thickness)
   is_narrow = 2 * twice_enclosed(front.pads()) < need.face.area()
@@ -117,7 +104,7 @@ test "thinner pads are advised exactly when taking that advice can lift the flag
   seed: u32,
   packing: Packing,
 ) {
-  object = drawn_object(seed, packing, each(2, 4, 8))
+  object = object_for_few_pads(seed, packing, each(2, 4, 8))
   is_flagged = Thickness.all.map(
     thickness => crate.cushion(
       object,
@@ -134,16 +121,7 @@ test "thinner pads are advised exactly when taking that advice can lift the flag
 test "a face that's short of room is told of thinner pads, if they'd find it enough" {
   // Pads of 50 mm fit only down the left, and carry 36.7 kg. Ones of 25 go all round, and carry
   // 42.8.
-  var object = Object {
-    name: "",
-    width: 400,
-    depth: 300,
-    height: 600,
-    weight: 40,
-    keeps_upright: true,
-    zones: [],
-  }
-
+  var object = plain_object(400, 300, 600, 40)
   object.add_zone(:front, Rect { x: 60, y: 40, width: 300, height: 520 })
   expect about_pads(crate.cushion(object, Packing { foam: :polyethylene }, :front))?.detail
     == "Polyethylene 35 needs 392 cm² to carry this weight, and room was found for only 360 cm². Thinner pads can be smaller."

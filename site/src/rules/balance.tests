@@ -1,6 +1,6 @@
-const face = Rect { x: 0, y: 0, width: 400, height: 600 }
+import ./fixtures { square }
 
-fn square(x: Int, y: Int, side: Int) -> Rect { Rect { x, y, width: side, height: side } }
+const face = Rect { x: 0, y: 0, width: 400, height: 600 }
 
 test "pads that are all on one side aren't steady" {
   expect is_steady(face, [square(0, 0, 50), square(350, 550, 50)])

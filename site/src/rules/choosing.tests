@@ -3,32 +3,20 @@ import tasks
 import ../findings
 import ./crate { Crate }
 import ./design { Door, DropHeight, Hundredths, Kilograms, Length, Object, Route, max_zones }
+import ./fixtures { add_random_zone, plain_object }
 import ./rect { Rect }
 
-fn cube(side: Length, weight: Kilograms) -> Object {
-  Object {
-    name: "",
-    width: side,
-    depth: side,
-    height: side,
-    weight,
-    keeps_upright: true,
-    zones: [],
-  }
-}
+fn cube(side: Length, weight: Kilograms) -> Object { plain_object(side, side, side, weight) }
 
 // An object of up to 900 mm and 160 kg, with a few areas. Small and light ones are the likeliest.
-fn drawn_object(seed: u32) -> Object {
+fn random_object(seed: u32) -> Object {
   var rng = random.new(seed)
   sizes = List.filled_by(3, _ => Length(10 + rng.below(300 * (1 + rng.below(3)))))
   weight = Kilograms(Hundredths.units(1 + rng.below(16 << rng.below(11))))
-  var object = Object { ..cube(sizes[0], weight), depth: sizes[1], height: sizes[2] }
+  var object = plain_object(sizes[0], sizes[1], sizes[2], weight)
   for _ in 0..rng.below(6) {
     face = Face.all[rng.below(6)]
-    Rect { width, height, .. } = object.block().outline(face)
-    (x, y) = (rng.below(width), rng.below(height))
-    area = Rect { x, y, width: 1 + rng.below(width - x), height: 1 + rng.below(height - y) }
-    object.add_zone(face, area)
+    add_random_zone(edit object, face, edit rng)
   }
 
   object
@@ -66,7 +54,7 @@ test "each face gets the pair that she'd settle on after trying all sixteen" (
   drop: DropHeight,
   limit: Fragility,
 ) {
-  object = Object { ..drawn_object(seed), fragility: limit }
+  object = Object { ..random_object(seed), fragility: limit }
   plan = Design { object, packing, route: Route { doors: [], drop } }
   (chosen, tries) = (choose(plan), by_hand(plan))
   for face in Face.all {
@@ -99,7 +87,7 @@ test "each face gets the pair that she'd settle on after trying all sixteen" (
 // The pads are drawn first, and then a fragility and a lift that only just allow them.
 test "if some foams and thicknesses earn the all-clear, the choice does too" (seed: u32) {
   var rng = random.new(seed)
-  var plan = Design { object: drawn_object(seed), packing: Packing {}, route: Route { doors: [] } }
+  var plan = Design { object: random_object(seed), packing: Packing {}, route: Route { doors: [] } }
   tries = by_hand(plan)
   for face in Face.all {
     steady = seen_on(face, tries).filter(it => not it.is_warned)

@@ -1,6 +1,7 @@
 import random
 import ./block { Block }
 import ./design { Kilograms, Length, Route, Zone }
+import ./fixtures { add_random_zone, plain_object }
 import ./materials { InnerBox }
 
 fn crate_for(
@@ -10,7 +11,7 @@ fn crate_for(
   zones: List<Zone> = [],
 ) -> Crate {
   (width, depth, height) = size
-  object = Object { name: "Box", width, depth, height, weight, keeps_upright: true, zones }
+  object = Object { ..plain_object(width, depth, height, weight), zones }
   build(Design { object, packing, route: Route { doors: [] } })
 }
 
@@ -142,25 +143,8 @@ test "pads that get no warning can hold the object level, and a bare face's neve
   rating = foam.rating(packing.foam_for(:front), packing.thickness_for(:front))
   most_grams = width * height * rating.high / 9810
   weight = Kilograms(Hundredths.units(1 + rng.below(min(most_grams / 10, 100_000))))
-  var object = Object {
-    name: "Box",
-    width,
-    depth: 100,
-    height,
-    weight,
-    keeps_upright: true,
-    zones: [],
-  }
-
-  for _ in 0..rng.below(4) {
-    (x, y) = (rng.below(width), rng.below(height))
-    object.add_zone(:front, Rect {
-      x,
-      y,
-      width: 1 + rng.below(width - x),
-      height: 1 + rng.below(height - y),
-    })
-  }
+  var object = plain_object(width, 100, height, weight)
+  for _ in 0..rng.below(4) { add_random_zone(edit object, :front, edit rng) }
 
   front = cushion(object, packing, :front)
   if object.zones.is_empty() { expect not front.is_lopsided() }

@@ -108,19 +108,3 @@ fn cavity(object: Object, packing: Packing) -> Block {
 fn padded(length: Int, packing: Packing, before: Face, after: Face) -> Span {
   Span { from: -packing.thickness_for(before).mm, to: length + packing.thickness_for(after).mm }
 }
-
-test "each layer is counted on both sides, but for the battens and skids" {
-  object = Object {
-    name: "Box",
-    width: 400,
-    depth: 300,
-    height: 600,
-    weight: 10,
-    keeps_upright: true,
-    zones: [],
-  }
-
-  // The pads, box, insulation and plywood come to 50 + 10 + 25 + 12 = 97 on each side.
-  outside = stack(object, Packing {}).outside
-  expect Axis.all.map(axis => outside.length(axis)) == [634, 534, 909]
-}

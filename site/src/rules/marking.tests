@@ -1,14 +1,7 @@
-fn dragged(drags: [Drag]) -> List<(Face, Int, Int, Int, Int)> {
-  var object = Object {
-    name: "Box",
-    width: 400,
-    depth: 300,
-    height: 600,
-    weight: 10,
-    keeps_upright: true,
-    zones: [],
-  }
+import ./fixtures { plain_object }
 
+fn dragged(drags: [Drag]) -> List<(Face, Int, Int, Int, Int)> {
+  var object = plain_object(400, 300, 600, 10)
   for drag in drags { drag.apply(edit object) }
   object.zones.map(it => (it.face, Int(it.x), Int(it.y), Int(it.width), Int(it.height)))
 }

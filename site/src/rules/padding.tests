@@ -1,5 +1,6 @@
 import random
 import tasks
+import ./fixtures { square }
 import ./foam { Foam, Thickness }
 
 type Tens = Int where 0 <= it <= 60
@@ -8,8 +9,6 @@ fn need(weight: Grams, zones: List<Rect> = []) -> Need {
   face = Rect { x: 0, y: 0, width: 400, height: 600 }
   Need { face, zones, weight, rating: foam.rating(:polyethylene, :mm50), thickness: 50 }
 }
-
-fn square(x: Int, y: Int, side: Int) -> Rect { Rect { x, y, width: side, height: side } }
 
 test "a clear face gets a pad at each corner" {
   // 10 kg at 5 kPa takes 19,620 square millimetres, which is four squares of 70.
