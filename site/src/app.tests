@@ -1,7 +1,8 @@
 import random
 import test_tabs { css, open_tab }
 import ./helpers {
-  enter, enter_worked_example, gross_weight, headlines, outside_size, tightest_door,
+  enter, enter_worked_example, findings_shown, go_to, gross_weight, headlines, open_phone,
+  outside_size, tightest_door,
 }
 
 with test_tabs
@@ -30,7 +31,7 @@ test "a closed crate has six whole panels, and an open one a notched lid" {
 
 test "the figures follow the object" {
   tab = open_tab("/")
-  expect tab.texts(css(".findings p")) == [
+  expect findings_shown(tab) == [
     "All six faces are padded within range, and it passes every door upright. No face would feel more than the 60 G that it can take.",
   ]
   enter_worked_example(tab)
@@ -46,7 +47,7 @@ test "the smallest and the largest objects both get a crate" {
   tab = open_tab("/")
   for label in ["Width, mm", "Depth, mm", "Height, mm"] { enter(tab, label, length) }
   enter(tab, "Weight, kg", weight)
-  for step in Step.all { helpers.go_to(tab, step.label) }
+  for step in Step.all { go_to(tab, step.label) }
   expect outside_size(tab) == outside
 
   // The smallest can't be padded on any face, and the largest passes none of the four doors.
@@ -78,7 +79,7 @@ test "the faces that are too small for a heavy object are flagged" {
 
   // 110 kg needs 1,079 cm². The bottom has 42 × 28 = 1,176, and the handle takes 160 from the top.
   enter(tab, "Weight, kg", "110")
-  expect tab.texts(css(".findings p")) == [
+  expect findings_shown(tab) == [
     "Top can't be padded. Polyethylene 35 needs 1,079 cm² to carry this weight, and room was found for only 1,016 cm².",
   ]
 }
@@ -92,7 +93,7 @@ test "a face that's only just short of room says by how much" {
 
   // 103,570 g × 9,810 ÷ 10,000 Pa is 101,602.2.
   enter(tab, "Weight, kg", "103.57")
-  expect tab.texts(css(".findings p")) == [
+  expect findings_shown(tab) == [
     "Top can't be padded. Polyethylene 35 needs 101,603 mm² to carry this weight, and room was found for only 101,600 mm².",
   ]
 }
@@ -100,7 +101,7 @@ test "a face that's only just short of room says by how much" {
 test "every problem is listed, with the dangers first and no all-clear" {
   tab = open_tab("/")
   enter(tab, "Weight, kg", "110")
-  helpers.go_to(tab, "Route")
+  go_to(tab, "Route")
 
   // The crate is 514 mm deep.
   for (door, width) in [("Store room", "563"), ("Goods lift", "514"), ("Gallery", "500")] {
@@ -162,7 +163,7 @@ test "every step fits a phone" {
   tab = open_tab("/")
   tab.resize(360, 800)
   for step in Step.all {
-    helpers.go_to(tab, step.label)
+    go_to(tab, step.label)
     expect not tab.overflows_horizontally(css("html"))
   }
 }
@@ -170,7 +171,7 @@ test "every step fits a phone" {
 test "nothing that's done at random breaks the page" {
   set_time_limit(120s)
   tab = open_tab("/")
-  helpers.go_to(tab, each(Step.all).label)
+  go_to(tab, each(Step.all).label)
   tab.run_random_steps(20)
 }
 
@@ -188,11 +189,11 @@ test "a drag turns the cutaway until it's let go" {
 
 test "a swipe leaves the design, wherever on the page it starts" {
   set_time_limit(120s)
-  tab = helpers.open_phone()
+  tab = open_phone()
 
   // The window is tall enough for a finger to reach all of any step.
   tab.resize(390, 8000)
-  helpers.go_to(tab, each(Step.all).label)
+  go_to(tab, each(Step.all).label)
   bench = css("[role=tabpanel]")
   whole = tab.bounding_box(bench)
   var rng = random.new(1)

@@ -1,8 +1,9 @@
 import csv
-import json
 import test_tabs { BrowserTab, css, open_tab }
 import ./examples
-import ./helpers { dangers, go_to, is_all_clear, open_example, set_drop, set_fragility }
+import ./helpers {
+  dangers, download_csv, go_to, is_all_clear, open_example, set_drop, set_fragility, store_design,
+}
 import ./rules/design { Design, Fragility, Object, Route, Turn }
 import ./selection { Step }
 
@@ -18,12 +19,6 @@ fn last_rows(file: Str) -> List<Text> {
   })
 }
 
-fn downloaded_rows(tab: BrowserTab) -> List<Text> {
-  go_to(tab, "Cutting list")
-  tab.click("Download CSV")
-  last_rows(tab.downloads().last()?.text() else panic("nothing was downloaded"))
-}
-
 fn under_findings(tab: BrowserTab) -> List<Text> { tab.texts(css(".findings + p")) }
 
 test "the clock's papers give the drop that its all-clear or its dangers came from" with test_tabs {
@@ -36,7 +31,7 @@ test "the clock's papers give the drop that its all-clear or its dangers came fr
 
   line = "Drop height {drop} mm, trolley height 150 mm. {samples}"
   expect under_findings(tab) == [line]
-  expect downloaded_rows(tab)
+  expect last_rows(download_csv(tab))
     == dangers(tab).map(it => "Warning: {it}")
       + ["Note: Bracket clock, about 1780", "Note: Keep upright", "Note: {line}"]
   tab.set_printing(true)
@@ -48,7 +43,7 @@ test "the file says that an untitled object is packed upside down" with test_tab
   open_example(tab, "Untitled object")
   tab.click("Keep upright")
   for _ in 0..2 { tab.click("Quarter turn") }
-  expect downloaded_rows(tab) == [
+  expect last_rows(download_csv(tab)) == [
     "Note: Untitled object",
     "Note: Packed upside down",
     "Note: Drop height 750 mm, trolley height 0 mm. {samples}",
@@ -81,7 +76,7 @@ test "every step of every example is printed with its route's figures" with test
   set_time_limit(120s)
   example = each(examples.all)
   tab = open_tab("/")
-  tab.store(:local, "design", json.encode(example))
+  store_design(tab, example)
   for step in Step.all {
     go_to(tab, step.label)
     for is_printing in [true, false] {

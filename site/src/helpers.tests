@@ -1,7 +1,15 @@
 // Steps and readings that the page tests share.
-import test_tabs { BrowserTab, css, open_blank_tab, role }
+import json
+import test_tabs { BrowserTab, css, open_blank_tab, open_tab, role }
+import ./rules/design { Design }
 
 pub const face_labels: List<Text> = ["Front", "Back", "Left", "Right", "Top", "Bottom"]
+
+pub fn open_step(step: Str) -> BrowserTab {
+  tab = open_tab("/")
+  go_to(tab, step)
+  tab
+}
 
 pub fn open_phone() -> BrowserTab {
   tab = open_blank_tab()
@@ -25,6 +33,9 @@ pub fn worst_shock(tab: BrowserTab) -> List<Text> { tab.texts(css(".shock dd")) 
 
 pub fn tightest_door(tab: BrowserTab) -> List<Text> { tab.texts(css(".tightest dd")) }
 
+// Each finding in full, or else the all-clear.
+pub fn findings_shown(tab: BrowserTab) -> List<Text> { tab.texts(css(".findings p")) }
+
 pub fn headlines(tab: BrowserTab) -> List<Text> { tab.texts(css(".findings strong")) }
 
 pub fn is_all_clear(tab: BrowserTab) -> Bool { tab.count(css(".findings .is-sound")) == 1 }
@@ -41,9 +52,26 @@ pub fn enter_object(tab: BrowserTab, width: Int, depth: Int, height: Int, weight
 // Makes the object the one whose crate is worked out by hand in rules/crate.tests.
 pub fn enter_worked_example(tab: BrowserTab) { enter_object(tab, 400, 300, 600, "10") }
 
+const area_labels: List<Text> = ["Across", "Up", "Wide", "High"]
+
+// This is for a face that has no other area, on the Object step.
+pub fn add_area(tab: BrowserTab, face: Str, across: Int, up: Int, wide: Int, high: Int) {
+  tab.click(face)
+  tab.click("Add an area")
+  for at, mm in [across, up, wide, high] { enter(tab, area_labels[at], "{mm}") }
+}
+
+// Those of the chosen face's one area.
+pub fn area_measurements(tab: BrowserTab) -> List<Text> { area_labels.map(it => tab.value(it)) }
+
 pub fn go_to(tab: BrowserTab, step: Str) { tab.click(css("[role=tab] span", text: step)) }
 
 pub fn choose(tab: BrowserTab, card: Str) { tab.click(css(".choices b", text: card)) }
+
+// The foam and the thickness that are chosen for all the faces, on the Foam step.
+pub fn chosen_for_all(tab: BrowserTab) -> List<Text> {
+  tab.texts(css(".choices [aria-pressed=true] b"))
+}
 
 // Each of these ends on the Foam step.
 pub fn set_fragility(tab: BrowserTab, fragility: Str) {
@@ -66,11 +94,15 @@ pub fn start_glass(tab: BrowserTab) {
   choose(tab, "25 mm")
 }
 
+// It goes by the button's place, since a flag changes its label.
+pub fn pick_face(tab: BrowserTab, face: Str) {
+  at = face_labels.find(face) else panic("it's no face")
+  tab.click(css(".face-picker button:nth-child({at + 1})"))
+}
+
 // Gives one face a thickness of its own, on the Foam step.
 pub fn set_thickness(tab: BrowserTab, face: Str, thickness: Str) {
-  tab.click(
-    css(".face-picker button:nth-child({1 + (face_labels.find(face) else panic("it's no face"))})")
-  )
+  pick_face(tab, face)
   tab.type("Thickness on this face", thickness)
 }
 
@@ -82,6 +114,32 @@ pub fn open_example(tab: BrowserTab, name: Str) {
 pub fn open_text(tab: BrowserTab, text: Str) {
   tab.add_file("crate.json", "application/json", text.bytes)
   tab.type(css("input[type=file]"), "crate.json")
+}
+
+// Saves the design as a file, and gives the tab of another browser that has opened it.
+pub fn save_for_colleague(tab: BrowserTab) -> BrowserTab {
+  tab.click("Save")
+  other = open_tab("/", browser: "colleague")
+  open_text(other, last_download(tab))
+  other
+}
+
+// It ends on the Cutting list step.
+pub fn download_csv(tab: BrowserTab) -> Text {
+  go_to(tab, "Cutting list")
+  tab.click("Download CSV")
+  last_download(tab)
+}
+
+pub fn last_download(tab: BrowserTab) -> Text {
+  tab.downloads().last()?.text() else panic("nothing was downloaded")
+}
+
+pub fn stored_design(tab: BrowserTab) -> Text? { tab.stored(:local, "design") }
+
+// The page takes this for another tab's change.
+pub fn store_design(tab: BrowserTab, plan: Design) {
+  tab.store(:local, "design", json.encode(plan))
 }
 
 // Starts from the blank design with this foam, and ends on the Object step.

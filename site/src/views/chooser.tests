@@ -1,7 +1,8 @@
 import test_tabs { BrowserTab, css, open_tab }
 import ../helpers {
-  choose, dangers, enter, enter_object, face_labels, go_to, headlines, is_all_clear, outside_size,
-  pad_column, set_drop, set_fragility, start_blank, start_glass, worst_shock,
+  add_area, chosen_for_all, dangers, enter_object, face_labels, go_to, headlines, is_all_clear,
+  outside_size, pad_column, set_drop, set_fragility, start_blank, start_glass, stored_design,
+  worst_shock,
 }
 
 with test_tabs
@@ -23,23 +24,11 @@ fn pads(tab: BrowserTab) -> List<Text> {
 
 fn on(count: Int, pad: Text) -> List<Text> { List.filled(count, pad) }
 
-fn chosen_for_all(tab: BrowserTab) -> List<Text> {
-  tab.texts(css(".choices [aria-pressed=true] b"))
-}
-
-fn mark(tab: BrowserTab, face: Str, inset: Int, width: Int, height: Int) {
-  tab.click(face)
-  tab.click("Add an area")
-  for (label, mm) in [("Across", inset), ("Up", inset), ("Wide", width), ("High", height)] {
-    enter(tab, label, "{mm}")
-  }
-}
-
 test "it needs a fragility, and then pads the glass in one step that can be undone" {
   tab = open_tab("/")
   start_glass(tab)
-  before = tab.stored(:local, "design")
-  expect choose_for_me(tab).contains("needs a fragility") and tab.stored(:local, "design") == before
+  before = stored_design(tab)
+  expect choose_for_me(tab).contains("needs a fragility") and stored_design(tab) == before
 
   set_fragility(tab, "40")
   expect pads(tab) == on(6, "25 mm of Polyethylene 65, 95 G")
@@ -60,7 +49,7 @@ test "a narrow frame doesn't force thin pads on the edges, and they stay until i
   tab = open_tab("/")
   start_blank(tab)
   enter_object(tab, 900, 60, 700, "9")
-  for face in ["Front", "Back"] { mark(tab, face, 40, 820, 620) }
+  for face in ["Front", "Back"] { add_area(tab, face, 40, 40, 820, 620) }
   set_fragility(tab, "60")
   expect choose_for_me(tab) == "Couldn't bring these faces within 60 G: front, back."
   expect pads(tab)
@@ -107,7 +96,7 @@ test "a face that's always flagged keeps what it had, and is named" {
   tab = open_tab("/")
   start_blank(tab, foam: "Polyester 33")
   enter_object(tab, 220, 220, 380, "2.4")
-  mark(tab, "Top", 0, 220, 220)
+  add_area(tab, "Top", 0, 0, 220, 220)
   set_fragility(tab, "40")
   expect choose_for_me(tab) == "Couldn't bring these faces within 40 G: top."
   padded = "75 mm of Polyester 33, 29 G"

@@ -1,11 +1,10 @@
 import test_tabs { BrowserTab, css, open_tab }
-import ../helpers { enter, enter_worked_example, go_to, rows }
+import ../helpers { download_csv, enter, enter_worked_example, go_to, open_step, rows }
 
 with test_tabs
 
 fn downloaded_lines(tab: BrowserTab) -> List<Text> {
-  tab.click("Download CSV")
-  tab.downloads()[0].text().lines().map(line => line.replace("\"", ""))
+  download_csv(tab).lines().map(line => line.replace("\"", ""))
 }
 
 test "the cutting list has every piece, on the page and in its file" {
@@ -54,8 +53,7 @@ test "a list with a flagged face says so, and so does its file" {
 }
 
 test "the file warns of a blocked door, whose name isn't run as a formula" {
-  tab = open_tab("/")
-  go_to(tab, "Route")
+  tab = open_step("Route")
   enter(tab, "Width of Lorry", "500")
   enter(tab, "Name of Lorry", "=A1")
   go_to(tab, "Cutting list")

@@ -1,8 +1,9 @@
 import test_tabs { BrowserTab, css, open_tab }
 import ../helpers {
-  choose, enter, enter_object, go_to, headlines, is_all_clear, open_example, open_text,
-  outside_size, pad_column, rows, set_drop, set_fragility, set_thickness, start_blank,
-  tightest_door, worst_shock,
+  add_area, choose, download_csv, enter, enter_object, face_labels, findings_shown, go_to,
+  headlines, is_all_clear, open_example, open_step, outside_size, pad_column, rows,
+  save_for_colleague, set_drop, set_fragility, set_thickness, start_blank, tightest_door,
+  worst_shock,
 }
 
 with test_tabs
@@ -15,8 +16,7 @@ test "each face's load is listed, and the curve shows that a full lining is wors
   tab = open_tab("/")
   enter(tab, "Weight, kg", "10")
   go_to(tab, "Foam")
-  faces = ["Front", "Back", "Left", "Right", "Top", "Bottom"]
-  expect rows(tab, ".pad-table") == faces.map(
+  expect rows(tab, ".pad-table") == face_labels.map(
     face => "{face} | Polyethylene 35 | 50 mm | 4 | 196 cm² | 5.01 kPa | 2.5–10 kPa | 50 G"
   )
   expect tab.texts(css(".verdict p")) == [
@@ -32,8 +32,7 @@ test "each face's load is listed, and the curve shows that a full lining is wors
 }
 
 test "thicker pads make a larger crate" {
-  tab = open_tab("/")
-  go_to(tab, "Foam")
+  tab = open_step("Foam")
   choose(tab, "75 mm")
   expect outside_size(tab) == "704 × 564 × 999 mm" and tab.is_visible("firm, 3.2–13 kPa")
 }
@@ -86,9 +85,8 @@ test "an object that can only be perched gets a warning, until it has a softer f
   enter_object(tab, 600, 400, 500, "1.5")
   go_to(tab, "Foam")
   expect pad_counts(tab) == ["2", "2", "2", "2", "2", "2"] and not is_all_clear(tab)
-  faces = ["Front", "Back", "Left", "Right", "Top", "Bottom"]
   expect tab.texts(css(".findings .is-warning strong"))
-    == faces.map(face => "{face} pads have a narrow stance.")
+    == face_labels.map(face => "{face} pads have a narrow stance.")
 
   choose(tab, "Polyether 22")
   expect pad_counts(tab) == ["4", "4", "4", "4", "4", "4"] and is_all_clear(tab)
@@ -104,15 +102,15 @@ test "a pad that's a quarter of its face is enough, and less is warned of wherev
   why = "They span less than a quarter of the face, so the object could rock."
   warnings =
     ["Front", "Back", "Top", "Bottom"].map(face => "{face} pads have a narrow stance. {why}")
-  expect tab.texts(css(".findings p")) == warnings
+  expect findings_shown(tab) == warnings
   tab.click("Show: Bottom pads have a narrow stance.")
   expect tab.texts(css(".verdict .warning")) == [warnings[3]]
 
   go_to(tab, "Cutting list")
   expect rows(tab, ".cutting-table")[0]
     == "Foam pads | Polyethylene 35 | all faces | 6 | 50 | 50 | 50"
-  tab.click("Download CSV")
-  expect warnings.all(it => tab.downloads()[0].text().contains(it))
+  file = download_csv(tab)
+  expect warnings.all(it => file.contains(it))
 }
 
 // Each flagged face, and whether it's told to try thinner pads.
@@ -125,12 +123,7 @@ test "a top that's all untouchable isn't told to try thinner pads" {
   tab = open_tab("/")
   start_blank(tab, foam: "Polyester 33")
   enter_object(tab, 220, 220, 380, "2.4")
-  tab.click("Top")
-  tab.click("Add an area")
-  for (label, text) in [("Across", "0"), ("Up", "0"), ("Wide", "220"), ("High", "220")] {
-    enter(tab, label, text)
-  }
-
+  add_area(tab, "Top", 0, 0, 220, 220)
   expect flags(tab) == [("Top", false)]
 }
 
@@ -151,8 +144,7 @@ test "a panel's edges, or a frame, are told to try thinner pads only if those wo
 
 // The clock, with 75 mm on its front, 25 on its left and 100 on its bottom.
 fn open_uneven_clock() -> BrowserTab {
-  tab = open_tab("/")
-  go_to(tab, "Foam")
+  tab = open_step("Foam")
   for (face, thickness) in [("Front", "75 mm"), ("Left", "25 mm"), ("Bottom", "100 mm")] {
     set_thickness(tab, face, thickness)
   }
@@ -162,9 +154,7 @@ fn open_uneven_clock() -> BrowserTab {
 
 test "the layers, the panels and the doors follow each face's own thickness, which is saved" {
   tab = open_uneven_clock()
-  tab.click("Save")
-  other = open_tab("/", browser: "colleague")
-  open_text(other, tab.downloads()[0].text())
+  other = save_for_colleague(tab)
   tab.reload()
   for it in [tab, other] {
     expect outside_size(it) == "629 × 539 × 999 mm"
@@ -212,7 +202,7 @@ test "a flag and its advice go by the face's own thickness, which takes room eve
   go_to(tab, "Foam")
   others = rows(tab, ".pad-table")[1..].list()
   set_thickness(tab, "Front", "75 mm")
-  expect tab.texts(css(".findings p")) == [
+  expect findings_shown(tab) == [
     "Front can't be padded. No clear patch is 75 mm each way, and a narrower pad would buckle. Thinner pads can be smaller.",
   ]
   expect outside_size(tab) == "460 × 355 × 400 mm"
@@ -236,8 +226,7 @@ test "the foam that's offered for a face is one that works at its own thickness"
 }
 
 test "the curve marks the fragility, on the scale of the drop" {
-  tab = open_tab("/")
-  go_to(tab, "Foam")
+  tab = open_step("Foam")
 
   // The chart is 154 high, from 176 up, and its top is at six times the pads' 50 G.
   expect tab.texts(css(".curve .limit")) == ["Can take 60 G"]

@@ -1,9 +1,10 @@
 import test_tabs { BrowserTab, css, open_tab }
 import ../examples
 import ../helpers {
-  dangers, enter, enter_object, go_to, gross_weight, headlines, is_all_clear, open_example,
-  open_text, outside_size, pad_column, pad_plans, set_fragility, set_thickness, start_blank,
-  tightest_door,
+  area_measurements, chosen_for_all, enter, enter_object, face_labels, findings_shown, go_to,
+  gross_weight, headlines, is_all_clear, open_example, open_text, outside_size, pad_column,
+  pad_plans, pick_face, save_for_colleague, set_fragility, set_thickness, start_blank,
+  stored_design, tightest_door,
 }
 
 with test_tabs
@@ -56,10 +57,10 @@ test "each side takes its foam and thickness round with it, and four presses bri
   set_fragility(tab, "45")
   set_thickness(tab, "Front", "75 mm")
   set_thickness(tab, "Top", "100 mm")
-  tab.click(css(".face-picker button:nth-child(3)"))
+  pick_face(tab, "Left")
   tab.type("Foam on this face", "Polyethylene 35")
   expect outside_size(tab) == "834 × 559 × 759 mm"
-  expect tab.texts(css(".findings p")) == ["Left would feel 50 G. The object can take only 45 G."]
+  expect findings_shown(tab) == ["Left would feel 50 G. The object can take only 45 G."]
   at_first = pad_plans(tab)
 
   for (said, thickest, firmest, outside) in [
@@ -71,16 +72,15 @@ test "each side takes its foam and thickness round with it, and four presses bri
     turn(tab)
     go_to(tab, "Foam")
     expect under_name(tab).join("") == said and outside_size(tab) == outside
-    expect tab.texts(css(".findings p"))
-      == ["{firmest} would feel 50 G. The object can take only 45 G."]
-    for at, face in helpers.face_labels {
+    expect findings_shown(tab) == ["{firmest} would feel 50 G. The object can take only 45 G."]
+    for at, face in face_labels {
       thickness = if face == "Front" { 75 } else if face == thickest { 100 } else { 50 }
       expect pad_column(tab, "Thick")[at] == "{thickness} mm"
       expect pad_column(tab, "Foam")[at]
         == if face == firmest { "Polyethylene 35" } else { "Polyester 33" }
     }
 
-    expect tab.texts(css(".choices [aria-pressed=true] b")) == ["Polyester 33", "50 mm"]
+    expect chosen_for_all(tab) == ["Polyester 33", "50 mm"]
   }
 
   expect pad_plans(tab) == at_first
@@ -105,9 +105,7 @@ test "a turned object is resized as it lies, and is saved that way" {
   tab = open_slab()
   turn(tab)
   enter(tab, "Width, mm", "1500")
-  tab.click("Save")
-  other = open_tab("/", browser: "colleague")
-  open_text(other, tab.downloads()[0].text())
+  other = save_for_colleague(tab)
   tab.reload()
   for it in [tab, other] {
     expect outside_size(it) == "1,734 × 394 × 1,109 mm" and under_name(it) == to_the_right
@@ -149,16 +147,16 @@ test "an area that runs off its face is turned whole, and keeps its warning" {
   tab.click("Keep upright")
   tab.click("Top")
   enter(tab, "Across", "300")
-  before = tab.stored(:local, "design")
+  before = stored_design(tab)
 
   // The handle is 160 mm wide, so it's 40 past the clock's right edge, which goes to the bottom.
   turn(tab)
   tab.reload()
   tab.click("Right")
-  expect ["Across", "Up", "Wide", "High"].map(it => tab.value(it)) == ["90", "-40", "100", "160"]
+  expect area_measurements(tab) == ["90", "-40", "100", "160"]
   expect headlines(tab) == ["Gilt handle runs off the right face."]
   for _ in 0..3 { turn(tab) }
-  expect tab.stored(:local, "design") == before
+  expect stored_design(tab) == before
 }
 
 test "a size that's still being typed is taken before the turn" {

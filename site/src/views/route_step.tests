@@ -1,17 +1,11 @@
 import test_tabs { BrowserTab, css, open_tab, role }
 import ../helpers {
-  enter, enter_object, go_to, headlines, is_all_clear, open_text, outside_size, start_blank,
-  tightest_door,
+  enter, enter_object, findings_shown, go_to, headlines, is_all_clear, open_step, open_text,
+  outside_size, save_for_colleague, start_blank, tightest_door,
 }
-
-with test_tabs
 
 // The clock's crate is 654 × 514 × 949 mm, and rides on a trolley of 150.
-fn open_route() -> BrowserTab {
-  tab = open_tab("/")
-  go_to(tab, "Route")
-  tab
-}
+with test_tabs
 
 // The gallery's door is the largest, at 2,600 mm, and is drawn 130 units high.
 fn drawn_mm(tab: BrowserTab, shape: Str) -> List<Text> {
@@ -23,7 +17,7 @@ fn drawn_mm(tab: BrowserTab, shape: Str) -> List<Text> {
 }
 
 test "each door's clearance is given and drawn" {
-  tab = open_route()
+  tab = open_step("Route")
   expect tab.texts(css(".doorways strong")) == [
     "306 mm to spare in width",
     "886 mm to spare in width",
@@ -38,7 +32,7 @@ test "each door's clearance is given and drawn" {
 }
 
 test "a low door stops the crate, unless it may be tipped" {
-  tab = open_route()
+  tab = open_step("Route")
   enter(tab, "Height of Store room", "900")
   expect tightest_door(tab) == ["Store room", "199 mm too low"]
   expect tab.has_text(css(".findings"), "It won't pass upright, and mustn't be tipped.")
@@ -55,7 +49,7 @@ test "a low door stops the crate, unless it may be tipped" {
 }
 
 test "a door that's both too narrow and too low is said to be both" {
-  tab = open_route()
+  tab = open_step("Route")
   enter(tab, "Width of Store room", "500")
   enter(tab, "Height of Store room", "1000")
   expect headlines(tab) == ["Store room: 14 mm too narrow and 99 mm too low."]
@@ -66,13 +60,13 @@ test "a door that's only just passed by tipping leaves no room for hands" {
   tab.click("Keep upright")
   go_to(tab, "Route")
   enter(tab, "Height of Store room", "665")
-  expect tab.texts(css(".findings p")) == [
+  expect findings_shown(tab) == [
     "Store room: passes only if tipped. On its back, lid first, with 1 mm to spare in height. There's no room for hands.",
   ]
 }
 
 test "the trolley can make another door the tightest" {
-  tab = open_route()
+  tab = open_step("Route")
   enter(tab, "Height of Lorry", "1450")
   expect tab.texts(css(".doorways li:has(mark) b")) == ["Store room"]
   enter(tab, "Trolley height, mm", "470")
@@ -81,7 +75,7 @@ test "the trolley can make another door the tightest" {
 }
 
 test "doors can be moved, all removed, and added" {
-  tab = open_route()
+  tab = open_step("Route")
   tab.press_in(css(".doors li:first-child button:not(.ghost)"), "space")
   tab.press("down")
   tab.press("space")
@@ -90,7 +84,7 @@ test "doors can be moved, all removed, and added" {
 
   for name in names { tab.click("Remove {name}") }
   expect tightest_door(tab) == ["None yet", "The route has no doors"]
-  expect tab.texts(css(".findings p")) == [
+  expect findings_shown(tab) == [
     "All six faces are padded within range. No face would feel more than the 60 G that it can take.",
   ]
 
@@ -127,9 +121,7 @@ test "a new door has no depth, and one that's given is kept until it's cleared" 
   expect tightest_door(tab) == ["Door 1", "866 mm to spare in width"] and is_all_clear(tab)
 
   enter(tab, "Depth of Door 1", "2400")
-  tab.click("Save")
-  other = open_tab("/", browser: "colleague")
-  open_text(other, tab.downloads()[0].text())
+  other = save_for_colleague(tab)
   tab.reload()
   for it in [tab, other] {
     expect it.texts(css(".findings .is-danger strong")) == ["Door 1: 2,834 mm too shallow."]
@@ -144,14 +136,14 @@ test "a new door has no depth, and one that's given is kept until it's cleared" 
 test "a depth that can't be is refused as such a width is, and doesn't clear the last one" {
   text = each("99", "20001", "0", "150.5")
   (label, before) = each(("Width of Goods lift", "1400"), ("Depth of Goods lift", "2400"))
-  tab = open_route()
+  tab = open_step("Route")
   enter(tab, label, text)
   tab.focus("Add a door")
   expect tab.count(role(:alert)) == 1 and tab.value(label) == before and tab.is_disabled("Undo")
 }
 
 test "a door's picture gives its depth, if it has one" {
-  tab = open_route()
+  tab = open_step("Route")
   expect tab.texts(css(".doorways :is(b, span)"))
     == ["Store room", "Goods lift", "2,400 mm deep", "Lorry", "6,000 mm deep", "Gallery"]
   enter(tab, "Depth of Store room", "100")
@@ -169,11 +161,11 @@ test "a shallow lift stops the crate, unless it may be stood on its end" {
   go_to(tab, "Object")
   tab.click("Keep upright")
   expect tightest_door(tab) == ["Door 1", "316 mm to spare in height, tipped"]
-  expect tab.texts(css(".findings p")) == ["Door 1: passes only if tipped. On its end, lid first."]
+  expect findings_shown(tab) == ["Door 1: passes only if tipped. On its end, lid first."]
 }
 
 test "a depth decides which way round the crate goes, and what's to spare" {
-  tab = open_route()
+  tab = open_step("Route")
   enter(tab, "Width of Store room", "700")
   enter(tab, "Height of Store room", "2000")
   for (depth, pose, clearance, verdict) in [
@@ -195,7 +187,7 @@ test "a depth decides which way round the crate goes, and what's to spare" {
 }
 
 test "a depth can make another door the tightest" {
-  tab = open_route()
+  tab = open_step("Route")
   expect tightest_door(tab) == ["Store room", "306 mm to spare in width"] and is_all_clear(tab)
   enter(tab, "Depth of Goods lift", "700")
   expect tightest_door(tab) == ["Goods lift", "186 mm to spare in depth"]
@@ -207,7 +199,7 @@ test "a design that was saved before doors had depths opens with none" {
     + `"keeps_upright":true,"zones":[]},"packing":{"foam":"polyethylene"},"route":{"doors":[`
     + `{"id":2,"name":"Goods lift","width":1400,"height":2400},`
     + `{"id":3,"name":"Lorry","width":2300,"height":2450}],"trolley":150}}`
-  tab = open_route()
+  tab = open_step("Route")
   if each(true, false) { tab.store(:local, "design", saved) } else { open_text(tab, saved) }
   expect tab.texts(css(".doorways :is(b, span)")) == ["Goods lift", "Lorry"]
   expect tab.value("Depth of Goods lift") == "" and tab.value("Depth of Lorry") == ""
@@ -222,7 +214,7 @@ test "a door that blocks the crate is blamed for no more than it has to be" {
     (500, 900, some(600), "14 mm too narrow, 199 mm too low and 54 mm too shallow", "end"),
     (700, 1200, some(600), "46 mm to spare in width", "front"),
   )
-  tab = open_route()
+  tab = open_step("Route")
   enter(tab, "Width of Store room", "{width}")
   enter(tab, "Height of Store room", "{height}")
   if depth is some(behind) { enter(tab, "Depth of Store room", "{behind}") }

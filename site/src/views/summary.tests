@@ -1,8 +1,9 @@
 import test_tabs { css, open_tab, role }
 import ../examples
 import ../helpers {
-  dangers, enter, face_labels, go_to, is_all_clear, open_example, open_text, outside_size,
-  pad_column, pad_plans, rows, set_drop, set_fragility, set_thickness, start_glass, worst_shock,
+  dangers, download_csv, enter, face_labels, findings_shown, go_to, is_all_clear, open_example,
+  open_step, open_text, outside_size, pad_column, pad_plans, rows, save_for_colleague, set_drop,
+  set_fragility, set_thickness, start_glass, worst_shock,
 }
 
 with test_tabs
@@ -28,8 +29,7 @@ test "the shock follows the drop wherever it's shown, and the pads don't" {
 }
 
 test "the worst shock is the first of equals, and isn't known while a face is flagged" {
-  tab = open_tab("/")
-  go_to(tab, "Foam")
+  tab = open_step("Foam")
   set_thickness(tab, "Bottom", "25 mm")
   expect worst_shock(tab) == ["90 G", "on the bottom"]
   set_thickness(tab, "Right", "25 mm")
@@ -49,8 +49,7 @@ test "a drop or a fragility that can't be is refused as such a size is, which fo
     ("Object", "Fragility, G", "60", "40.5"),
     ("Object", "Width, mm", "420", ""),
   )
-  tab = open_tab("/")
-  go_to(tab, step)
+  tab = open_step(step)
   enter(tab, label, text)
   tab.focus("Save")
   expect tab.value(label) == before and tab.is_disabled("Undo")
@@ -76,7 +75,7 @@ test "a shock that equals the fragility passes, and one G more is a danger" {
   if over is some(felt) {
     expect dangers(tab) == six_dangers(felt, limit) and not is_all_clear(tab)
   } else {
-    expect tab.texts(css(".findings p")) == [
+    expect findings_shown(tab) == [
       "All six faces are padded within range, and it passes every door upright. No face would feel more than the {limit} G that it can take.",
     ]
   }
@@ -89,11 +88,11 @@ test "too much shock is told of wherever a flag is, and the pads are still cut" 
   start_glass(tab)
   unchecked =
     "All six faces are padded within range. Shock isn't checked, since no fragility is given."
-  expect worst_shock(tab)[0] == "95 G" and tab.texts(css(".findings p")) == [unchecked]
+  expect worst_shock(tab)[0] == "95 G" and findings_shown(tab) == [unchecked]
 
   set_fragility(tab, "40")
   expected = six_dangers(95, 40)
-  expect tab.texts(css(".findings p")) == expected and tab.count(css(".face-picker .danger")) == 6
+  expect findings_shown(tab) == expected and tab.count(css(".face-picker .danger")) == 6
   go_to(tab, "Crate")
   tab.click("Show: Top would feel 95 G.")
   expect tab.texts(css(".verdict .danger")) == [expected[4]]
@@ -103,11 +102,11 @@ test "too much shock is told of wherever a flag is, and the pads are still cut" 
     .starts_with("Foam pads | Polyethylene 65 | all faces | 24 |")
   expect not tab.has_text(css(".bench"), "incomplete")
   expect tab.texts(css(".pad-plans .danger")) == List.filled(6, Text("Too much shock"))
-  tab.click("Download CSV")
-  expect expected.all(it => tab.downloads()[0].text().contains(it))
+  file = download_csv(tab)
+  expect expected.all(it => file.contains(it))
 
   set_fragility(tab, "")
-  expect tab.texts(css(".findings p")) == [unchecked]
+  expect findings_shown(tab) == [unchecked]
 }
 
 test "a fragility and a drop are undone, and saved" {
@@ -119,9 +118,7 @@ test "a fragility and a drop are undone, and saved" {
   tab.click("Undo")
   expect is_all_clear(tab)
   for _ in 0..2 { tab.click("Redo") }
-  tab.click("Save")
-  other = open_tab("/", browser: "colleague")
-  open_text(other, tab.downloads()[0].text())
+  other = save_for_colleague(tab)
   tab.reload()
   for it in [tab, other] { expect dangers(it) == six_dangers(60, 45) }
 }

@@ -1,6 +1,9 @@
 import json
 import test_tabs { css, open_tab, role }
-import ../helpers { enter, headlines, open_example, open_text, outside_size }
+import ../helpers {
+  enter, headlines, last_download, open_example, open_text, outside_size, save_for_colleague,
+  stored_design,
+}
 import ../words
 
 with test_tabs
@@ -39,7 +42,7 @@ test "whatever replaces a design, it can be had back as it was left" (moves: Mov
   enter(tab, "Name", "First")
   var is_own_work = true, replaced = List<Text?>()
   for at, move in moves {
-    if is_own_work and move is :example | :file { replaced.push(tab.stored(:local, "design")) }
+    if is_own_work and move is :example | :file { replaced.push(stored_design(tab)) }
     match move {
       :rename => {
         enter(tab, "Name", "Loan {at}")
@@ -62,7 +65,7 @@ test "whatever replaces a design, it can be had back as it was left" (moves: Mov
   for saved in replaced {
     object = json.decode<Design>(saved else panic("it wasn't saved")).object
     open_example(tab, "Back to {object.name}, {words.size(object.block())} mm")
-    expect tab.stored(:local, "design") == saved
+    expect stored_design(tab) == saved
   }
 }
 
@@ -83,17 +86,15 @@ test "the ten latest designs are kept, and an untouched example takes no place" 
 test "a saved file opens as it was" {
   tab = open_tab("/")
   enter(tab, "Width, mm", "500")
-  tab.click("Save")
-  other = open_tab("/", browser: "colleague")
-  open_text(other, tab.downloads()[0].text())
+  other = save_for_colleague(tab)
   expect outside_size(other) == "734 × 514 × 949 mm"
-  expect other.stored(:local, "design") == tab.stored(:local, "design")
+  expect stored_design(other) == stored_design(tab)
 }
 
 test "a damaged file changes nothing" {
   (good, bad) = each((`"width":420`, `"width":0`), (`"id":2`, `"id":1`), (`"object"`, `"thing"`))
   tab = open_tab("/")
   tab.click("Save")
-  open_text(tab, tab.downloads()[0].text().replace(good, bad))
+  open_text(tab, last_download(tab).replace(good, bad))
   expect tab.is_visible("That file isn't a crate design.") and tab.is_disabled("Undo")
 }

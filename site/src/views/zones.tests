@@ -1,7 +1,9 @@
 import json
 import test_tabs { BrowserTab, css, open_tab }
 import ../examples
-import ../helpers { enter, headlines }
+import ../helpers {
+  add_area, area_measurements, enter, findings_shown, headlines, store_design, stored_design,
+}
 import ../rules/rect { Rect }
 
 with test_tabs
@@ -26,20 +28,16 @@ fn start_drag(tab: BrowserTab, from: (F64, F64), to: (F64, F64)) {
   point_on_back(tab, to.0, to.1)
 }
 
-fn measurements(tab: BrowserTab) -> List<Text> {
-  ["Across", "Up", "Wide", "High"].map(it => tab.value(it))
-}
-
 test "a drag marks an area, and another moves it as far as the edge" {
   tab = open_back()
   start_drag(tab, (120.0, 100.0), (-40.0, -20.0))
   tab.pointer_up()
-  expect measurements(tab) == ["0", "0", "120", "100"]
+  expect area_measurements(tab) == ["0", "0", "120", "100"]
   start_drag(tab, (60.0, 60.0), (500.0, 260.0))
   tab.pointer_up()
-  expect measurements(tab) == ["300", "200", "120", "100"]
+  expect area_measurements(tab) == ["300", "200", "120", "100"]
   tab.click("Undo")
-  expect measurements(tab) == ["0", "0", "120", "100"]
+  expect area_measurements(tab) == ["0", "0", "120", "100"]
 }
 
 test "a small area is moved by its number, which hides it" {
@@ -48,7 +46,7 @@ test "a small area is moved by its number, which hides it" {
   tab.pointer_up()
   start_drag(tab, (122.0, 108.0), (222.0, 308.0))
   tab.pointer_up()
-  expect tab.count(css(".zone")) == 1 and measurements(tab) == ["200", "300", "16", "16"]
+  expect tab.count(css(".zone")) == 1 and area_measurements(tab) == ["200", "300", "16", "16"]
 }
 
 test "a drag from anywhere on a number moves that area, and changes nothing else" {
@@ -70,10 +68,10 @@ test "a drag from anywhere on a number moves that area, and changes nothing else
 
   tab = open_back()
   for (x, y) in [(100.0, 100.0), (82.0, 100.0), (112.0, 112.0), (100.0, 82.0)] {
-    tab.store(:local, "design", json.encode(plan))
+    store_design(tab, plan)
     start_drag(tab, (x, y), (x + 60.0, y + 120.0))
     tab.pointer_up()
-    expect tab.stored(:local, "design") == json.encode(moved)
+    expect stored_design(tab) == json.encode(moved)
   }
 }
 
@@ -104,12 +102,7 @@ test "a pad is drawn below the loose veneer" {
 
 test "a face that's all untouchable is flagged and bare, until the area is removed" {
   tab = open_tab("/")
-  tab.click("Back")
-  tab.click("Add an area")
-  for (label, text) in [("Across", "0"), ("Up", "0"), ("Wide", "420"), ("High", "640")] {
-    enter(tab, label, text)
-  }
-
+  add_area(tab, "Back", 0, 0, 420, 640)
   expect headlines(tab) == ["Back can't be padded."] and tab.count(css("{editor} .pad")) == 0
   enter(tab, "Name of area 1", "Paper label")
   tab.click("Remove Paper label")
@@ -118,28 +111,18 @@ test "a face that's all untouchable is flagged and bare, until the area is remov
 
 test "pads that are pushed to one side get a warning" {
   tab = open_tab("/")
-  tab.click("Back")
-  tab.click("Add an area")
-  for (label, text) in [("Across", "0"), ("Up", "0"), ("Wide", "220"), ("High", "640")] {
-    enter(tab, label, text)
-  }
-
+  add_area(tab, "Back", 0, 0, 220, 640)
   expect tab.texts(css(".findings .is-warning strong")) == ["Back pads are lopsided."]
 }
 
 test "pads that reach only just past the middle don't get the all-clear" {
   tab = open_tab("/")
-  tab.click("Back")
-  tab.click("Add an area")
 
   // The middle is at 210. To balance, 40 kg would have to rest on the strip from 190 to 230, which
   // is over 15 kPa on a foam that takes 10.
   enter(tab, "Weight, kg", "40")
-  for (label, text) in [("Across", "0"), ("Up", "0"), ("Wide", "190"), ("High", "640")] {
-    enter(tab, label, text)
-  }
-
-  expect tab.texts(css(".findings p")) == [
+  add_area(tab, "Back", 0, 0, 190, 640)
+  expect findings_shown(tab) == [
     "Back pads are lopsided. They share the weight unevenly, so the foam on one side could be crushed.",
   ]
 }
@@ -153,7 +136,7 @@ test "a face that's peppered with as many areas as are allowed is still padded" 
   }
 
   tab = open_tab("/")
-  tab.store(:local, "design", json.encode(plan))
+  store_design(tab, plan)
   expect tab.is_disabled("Add an area") and headlines(tab).is_empty()
   expect tab.count(css("{editor} .pad")) == 4
 }
@@ -171,10 +154,10 @@ test "an area that starts before its face is shown as it is, and can be typed ba
   var plan = examples.clock
   plan.object.zones[2].x = -40
   tab = open_tab("/")
-  tab.store(:local, "design", json.encode(plan))
+  store_design(tab, plan)
   tab.click("Top")
-  expect measurements(tab) == ["-40", "90", "160", "100"]
+  expect area_measurements(tab) == ["-40", "90", "160", "100"]
   expect headlines(tab) == ["Gilt handle runs off the top face."]
   enter(tab, "Across", "130")
-  expect tab.stored(:local, "design") == json.encode(examples.clock)
+  expect stored_design(tab) == json.encode(examples.clock)
 }
