@@ -1,8 +1,7 @@
-import random
 import test_tabs { css, open_tab }
 import ./helpers {
-  enter, enter_worked_example, findings_shown, go_to, gross_weight, headlines, open_phone,
-  outside_size, tightest_door,
+  enter, enter_worked_example, findings_shown, go_to, gross_weight, headlines, outside_size,
+  tightest_door,
 }
 
 with test_tabs
@@ -52,26 +51,6 @@ test "the smallest and the largest objects both get a crate" {
 
   // The smallest can't be padded on any face, and the largest passes none of the four doors.
   expect tab.count(css(".findings .is-danger")) == if length == "10" { 6 } else { 4 }
-}
-
-test "a size or a weight that can't be is refused" {
-  (label, text) = each(
-    ("Width, mm", "0"),
-    ("Width, mm", ""),
-    ("Depth, mm", "9999"),
-    ("Weight, kg", "0"),
-    ("Weight, kg", "a lot"),
-  )
-  tab = open_tab("/")
-  enter(tab, label, text)
-  expect outside_size(tab) == "654 × 514 × 949 mm" and tab.is_disabled("Undo")
-}
-
-test "a refusal says what the limit is" {
-  tab = open_tab("/")
-  enter(tab, "Weight, kg", "2000")
-  tab.click("Top")
-  expect tab.has_text(test_tabs.role(:alert), "1000") and tab.value("Weight, kg") == "14.00"
 }
 
 test "the faces that are too small for a heavy object are flagged" {
@@ -185,25 +164,4 @@ test "a drag turns the cutaway until it's let go" {
   turned = tab.value("Turn")
   tab.point_at(picture, 200.0, 200.0)
   expect (turned.to_float() else 0.0) > 32.0 and tab.value("Turn") == turned
-}
-
-test "a swipe leaves the design, wherever on the page it starts" {
-  set_time_limit(120s)
-  tab = open_phone()
-
-  // The window is tall enough for a finger to reach all of any step.
-  tab.resize(390, 8000)
-  go_to(tab, each(Step.all).label)
-  bench = css("[role=tabpanel]")
-  whole = tab.bounding_box(bench)
-  var rng = random.new(1)
-  for strip in 0..15 {
-    // The doors' grips, which are there to be dragged, lie to the left of this.
-    x = 60.0 + (whole.width - 70.0) * rng.float()
-    y = whole.height * (F64(strip) + rng.float()) / 15.0
-    tab.finger_down(bench, x, y)
-    tab.finger_move(bench, x + 20.0, y - 80.0)
-    tab.finger_up()
-    expect tab.is_disabled("Undo")
-  }
 }

@@ -1,6 +1,7 @@
+// What the fields for numbers take, and each way that they refuse.
 import random
 import test_tabs { BrowserTab, css, open_tab, role }
-import ../helpers { dangers, enter, go_to, gross_weight, worst_shock }
+import ../helpers { dangers, enter, go_to, gross_weight, open_step, outside_size, worst_shock }
 import ../selection { Step }
 
 with test_tabs
@@ -147,6 +148,40 @@ test "each field's limits are given when they're passed" {
   enter(tab, label, over)
   expect tab.has_text(role(:alert), "{label}: Value must be less than or equal to {high}.")
   expect tab.is_disabled("Undo")
+}
+
+test "a refusal says what the limit is" {
+  tab = open_tab("/")
+  enter(tab, "Weight, kg", "2000")
+  tab.click("Top")
+  expect tab.has_text(role(:alert), "1000") and tab.value("Weight, kg") == "14.00"
+}
+
+test "an entry that can't be leaves the old value, with one notice unless it's a blank" {
+  (step, label, before, texts) = each(
+    ("Object", "Width, mm", "420", ["0", ""]),
+    ("Object", "Depth, mm", "280", ["9999"]),
+    ("Object", "Weight, kg", "14.00", ["0", "a lot"]),
+    ("Object", "Fragility, G", "60", ["9", "201", "40.5"]),
+    ("Route", "Drop height, mm", "750", ["99", "1501", "750.5", ""]),
+    ("Route", "Width of Goods lift", "1400", ["99", "20001", "0", "150.5"]),
+    ("Route", "Depth of Goods lift", "2400", ["99", "20001", "0", "150.5"]),
+  )
+  text = each(texts)
+  tab = open_step(step)
+  enter(tab, label, text)
+  tab.focus("Save")
+  expect tab.value(label) == before and tab.is_disabled("Undo")
+  expect outside_size(tab) == "654 × 514 × 949 mm"
+  expect tab.count(role(:alert)) == if text == "" { 0 } else { 1 }
+}
+
+test "a place that's below zero or past the largest face can't be typed" {
+  (label, was) = each(("Across", "130"), ("Up", "90"))
+  tab = open_at("Object")
+  enter(tab, label, each("-1", "5001"))
+  expect tab.value(label) == was and tab.is_disabled("Undo")
+  expect tab.is_visible("{label}: Value must be from 0 to 5000.")
 }
 
 test "a notice stays while she goes on to other fields and steps, until its own is put right" {

@@ -133,15 +133,6 @@ test "a new door has no depth, and one that's given is kept until it's cleared" 
   expect is_all_clear(tab)
 }
 
-test "a depth that can't be is refused as such a width is, and doesn't clear the last one" {
-  text = each("99", "20001", "0", "150.5")
-  (label, before) = each(("Width of Goods lift", "1400"), ("Depth of Goods lift", "2400"))
-  tab = open_step("Route")
-  enter(tab, label, text)
-  tab.focus("Add a door")
-  expect tab.count(role(:alert)) == 1 and tab.value(label) == before and tab.is_disabled("Undo")
-}
-
 test "a door's picture gives its depth, if it has one" {
   tab = open_step("Route")
   expect tab.texts(css(".doorways :is(b, span)"))

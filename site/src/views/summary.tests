@@ -1,9 +1,9 @@
 import test_tabs { css, open_tab, role }
 import ../examples
 import ../helpers {
-  dangers, download_csv, enter, face_labels, findings_shown, go_to, is_all_clear, open_example,
-  open_step, open_text, outside_size, pad_column, pad_plans, rows, save_for_colleague, set_drop,
-  set_fragility, set_thickness, start_glass, worst_shock,
+  dangers, download_csv, face_labels, findings_shown, go_to, is_all_clear, open_example, open_step,
+  open_text, outside_size, pad_column, pad_plans, rows, save_for_colleague, set_drop, set_fragility,
+  set_thickness, start_glass, worst_shock,
 }
 
 with test_tabs
@@ -36,24 +36,6 @@ test "the worst shock is the first of equals, and isn't known while a face is fl
   expect worst_shock(tab) == ["90 G", "on the right"]
   open_example(tab, "Beetle in a glazed case")
   expect worst_shock(tab) == ["Not known", "A face is flagged"]
-}
-
-test "a drop or a fragility that can't be is refused as such a size is, which for a blank is with no notice" {
-  (step, label, before, text) = each(
-    ("Route", "Drop height, mm", "750", "99"),
-    ("Route", "Drop height, mm", "750", "1501"),
-    ("Route", "Drop height, mm", "750", "750.5"),
-    ("Route", "Drop height, mm", "750", ""),
-    ("Object", "Fragility, G", "60", "9"),
-    ("Object", "Fragility, G", "60", "201"),
-    ("Object", "Fragility, G", "60", "40.5"),
-    ("Object", "Width, mm", "420", ""),
-  )
-  tab = open_step(step)
-  enter(tab, label, text)
-  tab.focus("Save")
-  expect tab.value(label) == before and tab.is_disabled("Undo")
-  expect tab.count(role(:alert)) == if text == "" { 0 } else { 1 }
 }
 
 fn six_dangers(felt: Int, limit: Int) -> List<Text> {
