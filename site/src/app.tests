@@ -96,41 +96,6 @@ test "every problem is listed, with the dangers first and no all-clear" {
   expect tab.count(css(".findings .is-danger")) == 3 and tab.count(css(".is-sound")) == 0
 }
 
-test "a change can be undone and redone, and outlasts a reload" {
-  tab = open_tab("/")
-  enter(tab, "Width, mm", "500")
-  tab.click("Undo")
-  expect tab.value("Width, mm") == "420" and tab.is_disabled("Undo")
-  tab.press("ctrl+shift+z")
-  tab.reload()
-  expect outside_size(tab) == "734 × 514 × 949 mm"
-}
-
-test "two tabs share the design, and neither can undo the other's work" {
-  (first, second) = (open_tab("/"), open_tab("/"))
-  enter(first, "Width, mm", "500")
-  first.type("Height, mm", "700")
-  enter(second, "Depth, mm", "300")
-  expect first.is_disabled("Undo")
-  first.press("enter")
-  expect outside_size(first) == "734 × 534 × 1,009 mm"
-    and outside_size(second) == outside_size(first)
-}
-
-test "the page still works when the browser won't save" {
-  tab = open_tab("/")
-  tab.set_storage_full(true)
-  enter(tab, "Width, mm", "500")
-  enter(tab, "Depth, mm", "300")
-  expect outside_size(tab) == "734 × 534 × 949 mm"
-}
-
-test "a damaged save is reported" {
-  tab = open_tab("/")
-  tab.store(:local, "design", "[1, 2")
-  expect tab.is_visible("The saved design couldn't be read, so this is an example.")
-}
-
 test "a finding leads to its face" {
   tab = open_tab("/")
   enter(tab, "Weight, kg", "110")

@@ -2,7 +2,8 @@ import csv
 import test_tabs { BrowserTab, css, open_tab }
 import ./examples
 import ./helpers {
-  dangers, download_csv, go_to, is_all_clear, open_example, set_drop, set_fragility, store_design,
+  dangers, download_csv, go_to, is_all_clear, open_example, press_quarter_turn, set_drop,
+  set_fragility, store_design,
 }
 import ./rules/design { Design, Fragility, Object, Route, Turn }
 import ./selection { Step }
@@ -42,7 +43,7 @@ test "the file says that an untitled object is packed upside down" with test_tab
   tab = open_tab("/")
   open_example(tab, "Untitled object")
   tab.click("Keep upright")
-  for _ in 0..2 { tab.click("Quarter turn") }
+  for _ in 0..2 { press_quarter_turn(tab) }
   expect last_rows(download_csv(tab)) == [
     "Note: Untitled object",
     "Note: Packed upside down",

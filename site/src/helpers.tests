@@ -36,6 +36,8 @@ pub fn tightest_door(tab: BrowserTab) -> List<Text> { tab.texts(css(".tightest d
 // Each finding in full, or else the all-clear.
 pub fn findings_shown(tab: BrowserTab) -> List<Text> { tab.texts(css(".findings p")) }
 
+pub fn under_name(tab: BrowserTab) -> List<Text> { tab.texts(css(".result h2 + p")) }
+
 pub fn headlines(tab: BrowserTab) -> List<Text> { tab.texts(css(".findings strong")) }
 
 pub fn is_all_clear(tab: BrowserTab) -> Bool { tab.count(css(".findings .is-sound")) == 1 }
@@ -63,6 +65,12 @@ pub fn add_area(tab: BrowserTab, face: Str, across: Int, up: Int, wide: Int, hig
 
 // Those of the chosen face's one area.
 pub fn area_measurements(tab: BrowserTab) -> List<Text> { area_labels.map(it => tab.value(it)) }
+
+// It ends on the Object step.
+pub fn press_quarter_turn(tab: BrowserTab) {
+  go_to(tab, "Object")
+  tab.click("Quarter turn")
+}
 
 pub fn go_to(tab: BrowserTab, step: Str) { tab.click(css("[role=tab] span", text: step)) }
 

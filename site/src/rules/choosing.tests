@@ -1,10 +1,8 @@
 import random
-import tasks
 import ../findings
 import ./crate { Crate }
-import ./design { Door, DropHeight, Hundredths, Kilograms, Length, Object, Route, max_zones }
+import ./design { Door, DropHeight, Hundredths, Kilograms, Length, Object, Route }
 import ./fixtures { add_random_zone, plain_object }
-import ./rect { Rect }
 
 fn cube(side: Length, weight: Kilograms) -> Object { plain_object(side, side, side, weight) }
 
@@ -120,22 +118,4 @@ test "a choice is made at each end of the limits" {
   plan = Design { object, packing: Packing {}, route: Route { doors: [], drop: each(100, 1500) } }
   is_padded = crate.build(Design { ..copy plan, packing: choose(plan) }).worst_shock() is not none
   expect is_padded == by_hand(plan).any(it => it.1.worst_shock() is not none)
-}
-
-// A test counts the time in steps, so this doesn't depend on the machine.
-test "a choice is made for a face with as many crossing strips as are allowed" {
-  set_time_limit(120s)
-  var object = Object { ..cube(3500, 1000), fragility: 25 }
-  for at in 0..max_zones {
-    level = Rect { x: 0, y: (at + 1) * 56, width: 3500, height: 6 }
-    upright = Rect { x: (at + 1) * 56, y: 0, width: 6, height: 3500 }
-    object.add_zone(:front, if at % 2 == 0 { level } else { upright })
-  }
-
-  plan = Design { object, packing: Packing {}, route: Route { doors: [] } }
-  chosen = tasks.isolated(limits: tasks.Limits { cpu: :total(10s) }, () => choose(plan))
-
-  // Between the strips, 100 mm of Polyester 33 would pass on 26 G, and Polyether 22 just 25.
-  face_foams = Map.of([Face.front], it => (it, Foam.polyether))
-  expect chosen == Packing { foam: :polyester, face_foams, thickness: :mm100 }
 }

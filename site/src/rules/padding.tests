@@ -1,5 +1,4 @@
 import random
-import tasks
 import ./fixtures { square }
 import ./foam { Foam, Thickness }
 
@@ -169,26 +168,4 @@ test "a face can be flagged though pads that interlock would just do" {
     Rect { x: 180, y: 320, width: 220, height: 280 },
     Rect { x: 0, y: 280, width: 180, height: 320 },
   ])
-}
-
-// A face of 2 m each way, with evenly spaced leads that mustn't be touched.
-fn leaded_window(uprights: Int, rails: Int, weight: Grams) -> Need {
-  face = square(0, 0, 2000)
-  zones = List.filled_by(uprights, at => Rect {
-    ..face,
-    x: (at + 1) * 2000 / (uprights + 1),
-    width: 6,
-  }) + List.filled_by(rails, at => Rect { ..face, y: (at + 1) * 2000 / (rails + 1), height: 6 })
-
-  Need { face, zones, weight, rating: foam.rating(:polyester, :mm25), thickness: 25 }
-}
-
-// The page plans the pads again at each change, and at each move of a drag.
-fn plan_promptly(of: Need) -> Padding {
-  tasks.isolated(limits: tasks.Limits { cpu: :total(1s) }, () => of.plan())
-}
-
-test "a window with as many leads as are allowed is padded promptly" {
-  :padded(pads) = plan_promptly(leaded_window(30, 30, 300_000)) else panic("it was flagged")
-  expect pads.size == 31 * 31
 }

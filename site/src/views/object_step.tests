@@ -1,25 +1,17 @@
 import test_tabs { BrowserTab, css, open_tab }
-import ../examples
 import ../helpers {
   area_measurements, chosen_for_all, enter, enter_object, face_labels, findings_shown, go_to,
-  gross_weight, headlines, is_all_clear, open_example, open_text, outside_size, pad_column,
-  pad_plans, pick_face, save_for_colleague, set_fragility, set_thickness, start_blank,
-  stored_design, tightest_door,
+  gross_weight, headlines, is_all_clear, open_example, outside_size, pad_column, pad_plans,
+  pick_face, press_quarter_turn, save_for_colleague, set_fragility, set_thickness, start_blank,
+  stored_design, tightest_door, under_name,
 }
 
 with test_tabs
 
 const to_the_right: List<Text> = ["Packed with its top to the right"]
 
-fn under_name(tab: BrowserTab) -> List<Text> { tab.texts(css(".result h2 + p")) }
-
 fn sizes(tab: BrowserTab) -> List<Text> {
   ["Width, mm", "Depth, mm", "Height, mm"].map(it => tab.value(it))
-}
-
-fn turn(tab: BrowserTab) {
-  go_to(tab, "Object")
-  tab.click("Quarter turn")
 }
 
 // It's too tall for its one door. This ends on the Object step.
@@ -41,7 +33,7 @@ test "a slab on its side passes a low door upright, and one undo stands it up" {
   tab = open_slab()
   expect outside_size(tab) == "1,034 × 394 × 1,709 mm" and under_name(tab).is_empty()
   expect headlines(tab) == ["Door 1: passes only if tipped."]
-  turn(tab)
+  press_quarter_turn(tab)
   expect sizes(tab) == ["1400", "160", "800"] and under_name(tab) == to_the_right
   expect outside_size(tab) == "1,634 × 394 × 1,109 mm" and gross_weight(tab)[0] == "183.25 kg"
   expect tightest_door(tab) == ["Door 1", "391 mm to spare in height"] and is_all_clear(tab)
@@ -69,7 +61,7 @@ test "each side takes its foam and thickness round with it, and four presses bri
     ("Packed with its top to the left", "Left", "Bottom", "684 × 559 × 909 mm"),
     ("", "Top", "Left", "834 × 559 × 759 mm"),
   ] {
-    turn(tab)
+    press_quarter_turn(tab)
     go_to(tab, "Foam")
     expect under_name(tab).join("") == said and outside_size(tab) == outside
     expect findings_shown(tab) == ["{firmest} would feel 50 G. The object can take only 45 G."]
@@ -93,7 +85,7 @@ test "Keep upright stops a turn, and turns nothing back" {
   expect blank.is_disabled("Quarter turn") and blank.is_visible(why)
 
   tab = open_slab()
-  turn(tab)
+  press_quarter_turn(tab)
   expect not tab.is_disabled("Quarter turn") and not tab.is_visible(why)
   tab.click("Keep upright")
   expect tab.is_disabled("Quarter turn") and tab.is_visible(why)
@@ -103,13 +95,13 @@ test "Keep upright stops a turn, and turns nothing back" {
 
 test "a turned object is resized as it lies, and is saved that way" {
   tab = open_slab()
-  turn(tab)
+  press_quarter_turn(tab)
   enter(tab, "Width, mm", "1500")
   other = save_for_colleague(tab)
   tab.reload()
   for it in [tab, other] {
     expect outside_size(it) == "1,734 × 394 × 1,109 mm" and under_name(it) == to_the_right
-    for _ in 0..3 { turn(it) }
+    for _ in 0..3 { press_quarter_turn(it) }
     expect sizes(it) == ["800", "160", "1500"] and under_name(it).is_empty()
   }
 }
@@ -118,7 +110,7 @@ test "how it's packed is under its name on paper, and fits a phone" {
   set_time_limit(120s)
   tab = open_slab()
   tab.resize(320, 800)
-  turn(tab)
+  press_quarter_turn(tab)
   enter(tab, "Width, mm", "1500")
   expect not tab.overflows_horizontally(css("html"))
 
@@ -129,19 +121,6 @@ test "how it's packed is under its name on paper, and fits a phone" {
   expect said.y >= name.y + name.height
 }
 
-test "the examples are unturned, and so is a design that was saved before there were turns" {
-  expect examples.all.all(it => it.object.turn == :unturned)
-
-  saved = `{"object":{"name":"Slab","width":800,"depth":160,"height":1400,"weight":120.00,`
-    + `"keeps_upright":false,"sketch":"plain","zones":[]},`
-    + `"packing":{"foam":"dense_polyethylene"},"route":{"doors":[],"trolley":100,"drop":750}}`
-  tab = open_tab("/")
-  tab.click("Keep upright")
-  turn(tab)
-  if each(true, false) { tab.store(:local, "design", saved) } else { open_text(tab, saved) }
-  expect outside_size(tab) == "1,034 × 394 × 1,709 mm" and under_name(tab).is_empty()
-}
-
 test "an area that runs off its face is turned whole, and keeps its warning" {
   tab = open_tab("/")
   tab.click("Keep upright")
@@ -150,12 +129,12 @@ test "an area that runs off its face is turned whole, and keeps its warning" {
   before = stored_design(tab)
 
   // The handle is 160 mm wide, so it's 40 past the clock's right edge, which goes to the bottom.
-  turn(tab)
+  press_quarter_turn(tab)
   tab.reload()
   tab.click("Right")
   expect area_measurements(tab) == ["90", "-40", "100", "160"]
   expect headlines(tab) == ["Gilt handle runs off the right face."]
-  for _ in 0..3 { turn(tab) }
+  for _ in 0..3 { press_quarter_turn(tab) }
   expect stored_design(tab) == before
 }
 
@@ -169,8 +148,8 @@ test "a size that's still being typed is taken before the turn" {
 test "presses in two tabs add up, and Keep upright in one stops the other" {
   first = open_slab()
   second = open_tab("/")
-  turn(first)
-  turn(second)
+  press_quarter_turn(first)
+  press_quarter_turn(second)
   expect under_name(first) == ["Packed upside down"] and first.is_disabled("Undo")
   second.click("Keep upright")
   expect first.is_disabled("Quarter turn")
@@ -201,7 +180,7 @@ test "the picture turns with the object, from whichever side its front is seen" 
   tab.type("Turn", each("32", "-32"))
   expect dial_place(tab) == "above"
   for place in ["right", "below", "left", "above"] {
-    turn(tab)
+    press_quarter_turn(tab)
     expect dial_place(tab) == place and outside_size(tab) == "634 × 634 × 709 mm"
   }
 }

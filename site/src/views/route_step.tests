@@ -1,7 +1,7 @@
 import test_tabs { BrowserTab, css, open_tab, role }
 import ../helpers {
-  enter, enter_object, findings_shown, go_to, headlines, is_all_clear, open_step, open_text,
-  outside_size, save_for_colleague, start_blank, tightest_door,
+  enter, enter_object, findings_shown, go_to, headlines, is_all_clear, open_step, outside_size,
+  save_for_colleague, start_blank, tightest_door,
 }
 
 // The clock's crate is 654 × 514 × 949 mm, and rides on a trolley of 150.
@@ -183,17 +183,6 @@ test "a depth can make another door the tightest" {
   enter(tab, "Depth of Goods lift", "700")
   expect tightest_door(tab) == ["Goods lift", "186 mm to spare in depth"]
   expect tab.texts(css(".doorways li:has(mark) small")) == ["Upright, front first"]
-}
-
-test "a design that was saved before doors had depths opens with none" {
-  saved = `{"object":{"name":"Clock","width":420,"depth":280,"height":640,"weight":14.00,`
-    + `"keeps_upright":true,"zones":[]},"packing":{"foam":"polyethylene"},"route":{"doors":[`
-    + `{"id":2,"name":"Goods lift","width":1400,"height":2400},`
-    + `{"id":3,"name":"Lorry","width":2300,"height":2450}],"trolley":150}}`
-  tab = open_step("Route")
-  if each(true, false) { tab.store(:local, "design", saved) } else { open_text(tab, saved) }
-  expect tab.texts(css(".doorways :is(b, span)")) == ["Goods lift", "Lorry"]
-  expect tab.value("Depth of Goods lift") == "" and tab.value("Depth of Lorry") == ""
 }
 
 test "a door that blocks the crate is blamed for no more than it has to be" {

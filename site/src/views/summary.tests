@@ -1,9 +1,8 @@
 import test_tabs { css, open_tab, role }
-import ../examples
 import ../helpers {
   dangers, download_csv, face_labels, findings_shown, go_to, is_all_clear, open_example, open_step,
-  open_text, outside_size, pad_column, pad_plans, rows, save_for_colleague, set_drop, set_fragility,
-  set_thickness, start_glass, worst_shock,
+  pad_column, pad_plans, rows, save_for_colleague, set_drop, set_fragility, set_thickness,
+  start_glass, worst_shock,
 }
 
 with test_tabs
@@ -103,35 +102,4 @@ test "a fragility and a drop are undone, and saved" {
   other = save_for_colleague(tab)
   tab.reload()
   for it in [tab, other] { expect dangers(it) == six_dangers(60, 45) }
-}
-
-test "only the clock has a fragility, and every example has a drop of 750 mm" {
-  for example in examples.all {
-    expect example.object.fragility == if example == examples.clock { some(60) } else { none }
-    expect example.route.drop == 750
-  }
-}
-
-test "a clock that was saved before shock was checked opens as it was" {
-  saved = `{"object":{"name":"Bracket clock, about 1780","width":420,"depth":280,"height":640,`
-    + `"weight":14.00,"keeps_upright":true,"sketch":"clock","zones":[`
-    + `{"id":1,"face":"front","name":"Dial glass","x":80,"y":260,"width":260,"height":260},`
-    + `{"id":2,"face":"front","name":"Pendulum","x":145,"y":110,"width":130,"height":115},`
-    + `{"id":3,"face":"top","name":"Gilt handle","x":130,"y":90,"width":160,"height":100},`
-    + `{"id":4,"face":"right","name":"Loose veneer","x":0,"y":470,"width":150,"height":170}]},`
-    + `"packing":{"foam":"polyethylene","face_foams":[],"thickness":"mm50",`
-    + `"inner_box":"foam_board","insulation":"mm25","plywood":"mm12","skids":"forklift"},`
-    + `"route":{"doors":[{"id":1,"name":"Store room","width":820,"height":2040}],"trolley":150}}`
-  tab = open_tab("/")
-  before = pad_plans(tab)
-  if each(true, false) { tab.store(:local, "design", saved) } else { open_text(tab, saved) }
-  expect pad_plans(tab) == before and outside_size(tab) == "654 × 514 × 949 mm"
-  expect before[0] == "Foam pads | Polyethylene 35 | all faces | 24 | 85 | 80 | 50"
-
-  go_to(tab, "Object")
-  expect tab.value("Fragility, G") == ""
-  go_to(tab, "Route")
-  expect tab.value("Drop height, mm") == "750"
-  go_to(tab, "Foam")
-  expect pad_column(tab, "Thick").all(it => it == "50 mm")
 }

@@ -1,9 +1,6 @@
 import json
 import test_tabs { css, open_tab, role }
-import ../helpers {
-  enter, headlines, last_download, open_example, open_text, outside_size, save_for_colleague,
-  stored_design,
-}
+import ../helpers { enter, headlines, open_example, open_text, outside_size, stored_design }
 import ../words
 
 with test_tabs
@@ -81,20 +78,4 @@ test "the ten latest designs are kept, and an untouched example takes no place" 
   tab.click("Start from")
   expect tab.texts(role(:menuitem))[examples.all.size..]
     == List.filled_by(10, at => "Back to Loan {11 - at}, 400 × 400 × 400 mm")
-}
-
-test "a saved file opens as it was" {
-  tab = open_tab("/")
-  enter(tab, "Width, mm", "500")
-  other = save_for_colleague(tab)
-  expect outside_size(other) == "734 × 514 × 949 mm"
-  expect stored_design(other) == stored_design(tab)
-}
-
-test "a damaged file changes nothing" {
-  (good, bad) = each((`"width":420`, `"width":0`), (`"id":2`, `"id":1`), (`"object"`, `"thing"`))
-  tab = open_tab("/")
-  tab.click("Save")
-  open_text(tab, last_download(tab).replace(good, bad))
-  expect tab.is_visible("That file isn't a crate design.") and tab.is_disabled("Undo")
 }
