@@ -2,8 +2,8 @@ import csv
 import test_tabs { BrowserTab, css, open_tab }
 import ./examples
 import ./helpers {
-  dangers, download_csv, go_to, is_all_clear, open_example, press_quarter_turn, set_drop,
-  set_fragility, store_design,
+  csv_lines, dangers, download_csv, enter, go_to, is_all_clear, open_example, open_step,
+  press_quarter_turn, set_drop, set_fragility, store_design,
 }
 import ./rules/design { Design, Fragility, Object, Route, Turn }
 import ./selection { Step }
@@ -49,6 +49,14 @@ test "the file says that an untitled object is packed upside down" with test_tab
     "Note: Packed upside down",
     "Note: Drop height 750 mm, trolley height 0 mm. {samples}",
   ]
+}
+
+test "the file warns of a blocked door, whose name isn't run as a formula" with test_tabs {
+  tab = open_step("Route")
+  enter(tab, "Width of Lorry", "500")
+  enter(tab, "Name of Lorry", "=A1")
+  expect csv_lines(tab).last_where(line => not line.starts_with("Note,"))
+    == "Warning,,,,,,,'=A1: 14 mm too narrow. It won't pass upright, and mustn't be tipped."
 }
 
 fn basis_of(route: Route) -> Text {

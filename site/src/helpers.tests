@@ -139,6 +139,11 @@ pub fn download_csv(tab: BrowserTab) -> Text {
   last_download(tab)
 }
 
+// The CSV's lines, without their quotes.
+pub fn csv_lines(tab: BrowserTab) -> List<Text> {
+  download_csv(tab).lines().map(line => line.replace("\"", ""))
+}
+
 pub fn last_download(tab: BrowserTab) -> Text {
   tab.downloads().last()?.text() else panic("nothing was downloaded")
 }

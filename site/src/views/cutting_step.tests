@@ -1,11 +1,7 @@
-import test_tabs { BrowserTab, css, open_tab }
-import ../helpers { download_csv, enter, enter_worked_example, go_to, open_step, rows }
+import test_tabs { css, open_tab }
+import ../helpers { csv_lines, enter, enter_worked_example, go_to, rows }
 
 with test_tabs
-
-fn downloaded_lines(tab: BrowserTab) -> List<Text> {
-  download_csv(tab).lines().map(line => line.replace("\"", ""))
-}
 
 test "the cutting list has every piece, on the page and in its file" {
   tab = open_tab("/")
@@ -31,7 +27,7 @@ test "the cutting list has every piece, on the page and in its file" {
     "Skids | Pine | bottom | 2 | 494 | 90 | 95",
   ]
   expect rows(tab, ".cutting-table") == expected and tab.is_visible("64 pieces to cut")
-  expect downloaded_lines(tab)[1..17] == expected.map(line => line.replace(" | ", ",") + ",")
+  expect csv_lines(tab)[1..17] == expected.map(line => line.replace(" | ", ",") + ",")
 }
 
 test "each pad's place is given" {
@@ -49,16 +45,7 @@ test "a list with a flagged face says so, and so does its file" {
   enter(tab, "Weight, kg", "110")
   go_to(tab, "Cutting list")
   expect tab.is_visible("This list is incomplete. Flagged faces have no pads in it: top.")
-  expect downloaded_lines(tab).any(line => line.contains("Top can't be padded."))
-}
-
-test "the file warns of a blocked door, whose name isn't run as a formula" {
-  tab = open_step("Route")
-  enter(tab, "Width of Lorry", "500")
-  enter(tab, "Name of Lorry", "=A1")
-  go_to(tab, "Cutting list")
-  expect downloaded_lines(tab).last_where(line => not line.starts_with("Note,"))
-    == "Warning,,,,,,,'=A1: 14 mm too narrow. It won't pass upright, and mustn't be tipped."
+  expect csv_lines(tab).any(line => line.contains("Top can't be padded."))
 }
 
 test "a panel that's longer than a sheet is pointed out" {

@@ -37,6 +37,30 @@ test "thicker pads make a larger crate" {
   expect outside_size(tab) == "704 × 564 × 999 mm" and tab.is_visible("firm, 3.2–13 kPa")
 }
 
+test "the faces that are too small for a heavy object are flagged" {
+  tab = open_tab("/")
+
+  // 110 kg needs 1,079 cm². The bottom has 42 × 28 = 1,176, and the handle takes 160 from the top.
+  enter(tab, "Weight, kg", "110")
+  expect findings_shown(tab) == [
+    "Top can't be padded. Polyethylene 35 needs 1,079 cm² to carry this weight, and room was found for only 1,016 cm².",
+  ]
+}
+
+test "a face that's only just short of room says by how much" {
+  tab = open_tab("/")
+
+  // The top is still padded, at the very end of its range, where the curve is a quarter above 50 G.
+  enter(tab, "Weight, kg", "103.56")
+  expect headlines(tab) == ["Top would feel 62 G."]
+
+  // 103,570 g × 9,810 ÷ 10,000 Pa is 101,602.2.
+  enter(tab, "Weight, kg", "103.57")
+  expect findings_shown(tab) == [
+    "Top can't be padded. Polyethylene 35 needs 101,603 mm² to carry this weight, and room was found for only 101,600 mm².",
+  ]
+}
+
 test "a flagged face is mended by a foam of its own, until one is chosen for all" {
   tab = open_tab("/")
   enter(tab, "Weight, kg", "110")
@@ -111,6 +135,24 @@ test "a pad that's a quarter of its face is enough, and less is warned of wherev
     == "Foam pads | Polyethylene 35 | all faces | 6 | 50 | 50 | 50"
   file = download_csv(tab)
   expect warnings.all(it => file.contains(it))
+}
+
+test "pads that are pushed to one side get a warning" {
+  tab = open_tab("/")
+  add_area(tab, "Back", 0, 0, 220, 640)
+  expect tab.texts(css(".findings .is-warning strong")) == ["Back pads are lopsided."]
+}
+
+test "pads that reach only just past the middle don't get the all-clear" {
+  tab = open_tab("/")
+
+  // The middle is at 210. To balance, 40 kg would have to rest on the strip from 190 to 230, which
+  // is over 15 kPa on a foam that takes 10.
+  enter(tab, "Weight, kg", "40")
+  add_area(tab, "Back", 0, 0, 190, 640)
+  expect findings_shown(tab) == [
+    "Back pads are lopsided. They share the weight unevenly, so the foam on one side could be crushed.",
+  ]
 }
 
 // Each flagged face, and whether it's told to try thinner pads.

@@ -1,4 +1,4 @@
-import test_tabs { BrowserTab, css, open_tab, role }
+import test_tabs { BrowserTab, css, open_tab }
 import ../helpers {
   enter, enter_object, findings_shown, go_to, headlines, is_all_clear, open_step, outside_size,
   save_for_colleague, start_blank, tightest_door,

@@ -1,11 +1,50 @@
-import test_tabs { css, open_tab, role }
+import test_tabs { css, open_tab }
 import ../helpers {
-  dangers, download_csv, face_labels, findings_shown, go_to, is_all_clear, open_example, open_step,
-  pad_column, pad_plans, rows, save_for_colleague, set_drop, set_fragility, set_thickness,
-  start_glass, worst_shock,
+  dangers, download_csv, enter, enter_worked_example, face_labels, findings_shown, go_to,
+  gross_weight, headlines, is_all_clear, open_example, open_step, outside_size, pad_column,
+  pad_plans, rows, save_for_colleague, set_drop, set_fragility, set_thickness, start_glass,
+  tightest_door, worst_shock,
 }
 
 with test_tabs
+
+test "the figures follow the object" {
+  tab = open_tab("/")
+  expect findings_shown(tab) == [
+    "All six faces are padded within range, and it passes every door upright. No face would feel more than the 60 G that it can take.",
+  ]
+  enter_worked_example(tab)
+  expect outside_size(tab) == "634 × 534 × 909 mm"
+  expect gross_weight(tab) == ["41.94 kg", "31.94 kg empty"]
+  expect tightest_door(tab) == ["Store room", "286 mm to spare in width"]
+  expect headlines(tab) == ["Loose veneer runs off the right face."]
+}
+
+test "every problem is listed, with the dangers first and no all-clear" {
+  tab = open_tab("/")
+  enter(tab, "Weight, kg", "110")
+  go_to(tab, "Route")
+
+  // The crate is 514 mm deep.
+  for (door, width) in [("Store room", "563"), ("Goods lift", "514"), ("Gallery", "500")] {
+    enter(tab, "Width of {door}", width)
+  }
+
+  expect headlines(tab) == [
+    "Top can't be padded.",
+    "Goods lift: nothing to spare in width.",
+    "Gallery: 14 mm too narrow.",
+    "Store room: 49 mm to spare in width.",
+  ]
+  expect tab.count(css(".findings .is-danger")) == 3 and tab.count(css(".is-sound")) == 0
+}
+
+test "a finding leads to its face" {
+  tab = open_tab("/")
+  enter(tab, "Weight, kg", "110")
+  tab.click("Show: Top can't be padded.")
+  expect tab.is_visible("Use Polyethylene 65 here")
+}
 
 test "the shock follows the drop wherever it's shown, and the pads don't" {
   (drop, felt, axis) = each(

@@ -1,5 +1,5 @@
 import json
-import test_tabs { css, open_tab, role }
+import test_tabs { open_tab, role }
 import ../helpers { enter, headlines, open_example, open_text, outside_size, stored_design }
 import ../words
 

@@ -1,9 +1,7 @@
 import json
-import test_tabs { BrowserTab, css, open_tab }
+import test_tabs { css, open_tab }
 import ../examples
-import ../helpers {
-  add_area, area_measurements, enter, findings_shown, headlines, store_design, stored_design,
-}
+import ../helpers { add_area, area_measurements, enter, headlines, store_design, stored_design }
 import ../rules/rect { Rect }
 
 with test_tabs
@@ -31,24 +29,6 @@ test "a face that's all untouchable is flagged and bare, until the area is remov
   enter(tab, "Name of area 1", "Paper label")
   tab.click("Remove Paper label")
   expect headlines(tab).is_empty() and tab.count(css("{editor} .pad")) == 4
-}
-
-test "pads that are pushed to one side get a warning" {
-  tab = open_tab("/")
-  add_area(tab, "Back", 0, 0, 220, 640)
-  expect tab.texts(css(".findings .is-warning strong")) == ["Back pads are lopsided."]
-}
-
-test "pads that reach only just past the middle don't get the all-clear" {
-  tab = open_tab("/")
-
-  // The middle is at 210. To balance, 40 kg would have to rest on the strip from 190 to 230, which
-  // is over 15 kPa on a foam that takes 10.
-  enter(tab, "Weight, kg", "40")
-  add_area(tab, "Back", 0, 0, 190, 640)
-  expect findings_shown(tab) == [
-    "Back pads are lopsided. They share the weight unevenly, so the foam on one side could be crushed.",
-  ]
 }
 
 test "a face that's peppered with as many areas as are allowed is still padded" {
