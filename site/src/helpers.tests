@@ -74,6 +74,10 @@ pub fn press_quarter_turn(tab: BrowserTab) {
 
 pub fn go_to(tab: BrowserTab, step: Str) { tab.click(css("[role=tab] span", text: step)) }
 
+pub fn current_step(tab: BrowserTab) -> Text {
+  tab.texts(css("[role=tab][aria-selected=true] span"))[0]
+}
+
 pub fn choose(tab: BrowserTab, card: Str) { tab.click(css(".choices b", text: card)) }
 
 // The foam and the thickness that are chosen for all the faces, on the Foam step.

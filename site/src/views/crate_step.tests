@@ -1,5 +1,7 @@
 import test_tabs { css, open_tab }
-import ../helpers { choose, enter_worked_example, go_to, gross_weight, outside_size, rows }
+import ../helpers {
+  choose, enter_worked_example, go_to, gross_weight, open_step, outside_size, rows,
+}
 
 with test_tabs
 
@@ -31,4 +33,12 @@ test "a layer that's left out goes from the figures and the cutaway" {
 
   // The pads are 0.21 kg, the shell is 19.21, and 10,640 mm of battens are 7.45.
   expect gross_weight(tab) == ["36.87 kg", "26.87 kg empty"]
+}
+
+test "each layer can be chosen, and the keyboard undoes the last choice" {
+  tab = open_step("Crate")
+  for card in ["Plywood", "Heavy", "One way", "Hand lift"] { choose(tab, card) }
+  expect outside_size(tab) == "696 × 556 × 941 mm" and gross_weight(tab)[0] == "52.77 kg"
+  tab.press("ctrl+z")
+  expect outside_size(tab) == "696 × 556 × 991 mm"
 }

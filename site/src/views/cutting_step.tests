@@ -56,4 +56,8 @@ test "a panel that's longer than a sheet is pointed out" {
   go_to(tab, "Cutting list")
   joined = rows(tab, ".cutting-table").filter(line => line.contains("needs a join"))
   expect joined.size == 2 and joined.all(line => line.starts_with("Plywood shell"))
+  expect csv_lines(tab).filter(line => line.ends_with("Needs a join")) == [
+    "Plywood shell,Plywood,front, back,2,2441,614,12,Needs a join",
+    "Plywood shell,Plywood,left, right,2,2441,450,12,Needs a join",
+  ]
 }

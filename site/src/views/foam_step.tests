@@ -85,6 +85,24 @@ test "an object that's too light for any foam is told so" {
   expect headlines(tab).size == 6
 }
 
+test "a lining is said to be in range, until even that is too little foam" {
+  tab = open_tab("/")
+  tab.click("Bottom")
+  enter(tab, "Weight, kg", "60")
+  go_to(tab, "Foam")
+  expect tab.texts(css(".verdict p")) == [
+    "The bottom rests on 1 pad at 5.01 kPa, and would feel about 50 G.",
+    "Lining the whole face would load it at 5.01 kPa, which is in range.",
+  ]
+
+  go_to(tab, "Object")
+  enter(tab, "Weight, kg", "150")
+  go_to(tab, "Foam")
+  expect tab.texts(css(".verdict strong")) == ["Bottom can't be padded."]
+  expect tab.texts(css(".verdict .muted"))
+    == ["Lining the whole face would load it at 12.51 kPa, which is still too little foam."]
+}
+
 test "a lining that would buckle isn't just said to be in range" {
   tab = open_tab("/")
   enter(tab, "Depth, mm", "40")

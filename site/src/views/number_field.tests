@@ -1,7 +1,9 @@
 // What the fields for numbers take, and each way that they refuse.
 import random
 import test_tabs { BrowserTab, css, open_tab, role }
-import ../helpers { dangers, enter, go_to, gross_weight, open_step, outside_size, worst_shock }
+import ../helpers {
+  dangers, enter, findings_shown, go_to, gross_weight, open_step, outside_size, worst_shock,
+}
 import ../selection { Step }
 
 with test_tabs
@@ -13,6 +15,9 @@ fn open_at(step: Str) -> BrowserTab {
   go_to(tab, step)
   tab
 }
+
+// Those that stay until they're put right, which a toast doesn't.
+fn notices(tab: BrowserTab) -> List<Text> { tab.texts(css(".refusals [role=alert] span")) }
 
 fn is_named_by_notice(tab: BrowserTab, label: Str) -> Bool {
   tab.texts(role(:alert)).any(it => it.starts_with("{label}: "))
@@ -182,6 +187,31 @@ test "a place that's below zero or past the largest face can't be typed" {
   enter(tab, label, each("-1", "5001"))
   expect tab.value(label) == was and tab.is_disabled("Undo")
   expect tab.is_visible("{label}: Value must be from 0 to 5000.")
+}
+
+test "a blank place or weight is passed over, and a place's notice goes when it's put right" {
+  tab = open_at("Object")
+  for label in ["Weight, kg", "Across"] { enter(tab, label, "") }
+  expect tab.value("Weight, kg") == "14.00" and tab.value("Across") == "130"
+  expect tab.count(role(:alert)) == 0 and tab.is_disabled("Undo")
+
+  enter(tab, "Across", "12.5")
+  expect notices(tab) == ["Across: Enter a whole number."]
+  enter(tab, "Across", "5,000")
+  expect tab.value("Across") == "5000" and tab.count(role(:alert)) == 0
+  expect findings_shown(tab) == ["Gilt handle runs off the top face. Check its measurements."]
+}
+
+test "a place is refused by a toast only if it's a whole number" {
+  (text, why) = each(
+    ("-1", none),
+    ("-1.5", some("Enter a whole number.")),
+    ("99999999999999999999", some("Enter just a number, with no unit.")),
+  )
+  tab = open_at("Object")
+  enter(tab, "Up", text)
+  expect notices(tab) == if why is some(words) { ["Up: {words}"] } else { [] }
+  expect tab.is_visible("Up: Value must be from 0 to 5000.") == (why is none)
 }
 
 test "a notice stays while she goes on to other fields and steps, until its own is put right" {

@@ -1,11 +1,15 @@
 import test_tabs { BrowserTab, css, open_tab }
 import ../helpers {
-  enter, enter_object, findings_shown, go_to, headlines, is_all_clear, open_step, outside_size,
-  save_for_colleague, start_blank, tightest_door,
+  current_step, enter, enter_object, findings_shown, go_to, headlines, is_all_clear, open_phone,
+  open_step, outside_size, save_for_colleague, start_blank, tightest_door,
 }
 
 // The clock's crate is 654 × 514 × 949 mm, and rides on a trolley of 150.
 with test_tabs
+
+const first_grip = ".doors li:first-child button:not(.ghost)"
+
+fn door_names(tab: BrowserTab) -> List<Text> { tab.texts(css(".doorways b")) }
 
 // The gallery's door is the largest, at 2,600 mm, and is drawn 130 units high.
 fn drawn_mm(tab: BrowserTab, shape: Str) -> List<Text> {
@@ -48,6 +52,21 @@ test "a low door stops the crate, unless it may be tipped" {
   expect drawn_mm(tab, ".facet") == ["654", "514"]
 }
 
+test "a door that's passed no way up gives the nearest miss, and its finding leads to the route" {
+  tab = open_tab("/")
+  tab.click("Keep upright")
+  go_to(tab, "Route")
+  enter(tab, "Height of Store room", "600")
+  expect findings_shown(tab) == [
+    "Store room: 64 mm too low. It won't pass any way up. On its back, lid first, it comes nearest.",
+  ]
+  expect tab.texts(css(".doorways li:first-child text")) == ["lid"]
+
+  go_to(tab, "Foam")
+  tab.click("Show: Store room: 64 mm too low.")
+  expect current_step(tab) == "Route"
+}
+
 test "a door that's both too narrow and too low is said to be both" {
   tab = open_step("Route")
   enter(tab, "Width of Store room", "500")
@@ -76,10 +95,10 @@ test "the trolley can make another door the tightest" {
 
 test "doors can be moved, all removed, and added" {
   tab = open_step("Route")
-  tab.press_in(css(".doors li:first-child button:not(.ghost)"), "space")
+  tab.press_in(css(first_grip), "space")
   tab.press("down")
   tab.press("space")
-  names = tab.texts(css(".doorways b"))
+  names = door_names(tab)
   expect names == ["Goods lift", "Store room", "Lorry", "Gallery"]
 
   for name in names { tab.click("Remove {name}") }
@@ -92,6 +111,31 @@ test "doors can be moved, all removed, and added" {
   enter(tab, "Name of Door 1", "Crypt")
   enter(tab, "Width of Crypt", "514")
   expect tightest_door(tab) == ["Crypt", "nothing to spare in width"]
+}
+
+test "a new door goes last, takes the first free number, and is an ordinary single one" {
+  tab = open_step("Route")
+  tab.click("Remove Goods lift")
+  tab.click("Add a door")
+  expect door_names(tab) == ["Store room", "Lorry", "Gallery", "Door 2"]
+  expect ["Width", "Height", "Depth"].map(it => tab.value("{it} of Door 2")) == ["900", "2100", ""]
+  expect tab.texts(css(".doorways li:last-child strong")) == ["386 mm to spare in width"]
+}
+
+test "a finger on a door's grip moves that door with no switch, as one step to undo" {
+  set_time_limit(120s)
+  tab = open_phone()
+  go_to(tab, "Route")
+  (list, grip) = (css(".doors"), tab.bounding_box(css(first_grip)))
+  (whole, lift) = (tab.bounding_box(list), tab.bounding_box(css(".doors li:nth-child(2)")))
+  (x, y) = (grip.x - whole.x + grip.width / 2.0, grip.y - whole.y + grip.height / 2.0)
+  tab.finger_down(list, x, y)
+  for part in [0.5, 1.1] { tab.finger_move(list, x, y + part * lift.height) }
+  tab.finger_up()
+  expect door_names(tab) == ["Goods lift", "Store room", "Lorry", "Gallery"]
+  expect tightest_door(tab) == ["Store room", "306 mm to spare in width"]
+  tab.click("Undo")
+  expect door_names(tab)[0] == "Store room" and tab.is_disabled("Undo")
 }
 
 test "a crate that's too long for the goods lift doesn't get the all-clear" {

@@ -1,12 +1,31 @@
 import json
 import test_tabs { css, open_tab }
 import ../examples
-import ../helpers { add_area, area_measurements, enter, headlines, store_design, stored_design }
+import ../helpers {
+  add_area, area_measurements, current_step, enter, findings_shown, go_to, headlines, store_design,
+  stored_design,
+}
 import ../rules/rect { Rect }
 
 with test_tabs
 
 const editor = ".face-editor"
+
+test "an area is added in the middle of its face, and a finding leads back to it" {
+  tab = open_tab("/")
+  tab.click("Back")
+  expect tab.texts(css("{editor} .note")) == ["bottom edge, 420 mm", "right edge, 640 mm"]
+  tab.click("Add an area")
+  expect area_measurements(tab) == ["140", "213", "140", "213"]
+  enter(tab, "Across", "300")
+  expect findings_shown(tab) == ["Unnamed area runs off the back face. Check its measurements."]
+
+  tab.click("Top")
+  go_to(tab, "Crate")
+  tab.click("Show: Unnamed area runs off the back face.")
+  expect current_step(tab) == "Object"
+  expect tab.texts(css(".face-picker [aria-pressed=true]")) == ["Back"]
+}
 
 test "a pad is drawn below the loose veneer" {
   tab = open_tab("/")
