@@ -43,7 +43,7 @@ proof fn smaller_crate_passes(
 ) {
   require every axis: Axis { small.length(axis) <= large.length(axis) }
   require theirs.door == ours.door and theirs.measures(large, plan.route.trolley)
-  require ours.is_best(small, plan.object.keeps_upright, plan.route.trolley)
+  require ours.is_roomiest_way(small, plan.object.keeps_upright, plan.route.trolley)
   require theirs.pose.up == :height and theirs.spare() >= 50
   claim ours.pose.up == :height and ours.spare() >= 50
 }
@@ -99,6 +99,6 @@ spec fn is_built_with(built: Crate, plan: Design, packing: Packing) -> Bool {
     and every at, it in built.passages {
       it.door == plan.route.doors[at]
         and it.measures(built.stack.outside, plan.route.trolley)
-        and it.is_best(built.stack.outside, plan.object.keeps_upright, plan.route.trolley)
+        and it.is_roomiest_way(built.stack.outside, plan.object.keeps_upright, plan.route.trolley)
     }
 }

@@ -208,11 +208,7 @@ pub fn build(plan: Design) -> Crate {
   claim every at, it in result.passages {
     it.door == plan.route.doors[at]
       and it.measures(result.stack.outside, plan.route.trolley)
-      and it.is_best(result.stack.outside, plan.object.keeps_upright, plan.route.trolley)
-  }
-
-  claim every it in result.passages {
-    it.is_nearest_miss(result.stack.outside, plan.object.keeps_upright, plan.route.trolley)
+      and it.is_roomiest_way(result.stack.outside, plan.object.keeps_upright, plan.route.trolley)
   }
 
   claim if plan.object.keeps_upright {

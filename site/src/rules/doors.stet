@@ -52,109 +52,77 @@ pub fn Passage.verdict(self) -> Verdict {
   if @has_room_for_hands() { :clear } else { :tight }
 }
 
-// The crate's size along its direction of travel, which is neither up nor across.
-spec fn length_along(crate: Block, up: Axis, across: Axis) -> Int {
-  if up != :width and across != :width { return crate.length(:width) }
-  if up != :depth and across != :depth { crate.length(:depth) } else { crate.length(:height) }
+// What one way round leaves to spare, in millimetres. The claims go by this, and work it out
+// separately from the code.
+spec data Spare { width: Int, height: Int, depth: Int? }
+
+// The crate travels along whichever of its dimensions is neither up nor across.
+spec fn left_by(crate: Block, trolley: Int, door: Door, up: Axis, across: Axis) -> Spare {
+  along: Axis = if up != :width and across != :width {
+    :width
+  } else if up != :depth and across != :depth {
+    :depth
+  } else {
+    :height
+  }
+
+  Spare {
+    width: door.width - crate.length(across),
+    height: door.height - trolley - crate.length(up),
+    depth: if door.depth is some(depth) { depth - crate.length(along) } else { none },
+  }
+}
+
+spec fn Passage.as_spare(self) -> Spare {
+  Spare { width: @spare_width, height: @spare_height, depth: @spare_depth }
+}
+
+spec fn Spare.worst(self) -> Int { min(min(@width, @height), @depth else @width) }
+
+// What's left of three figures without the worst and the best, or else the better of two.
+spec fn Spare.second_worst(self) -> Int {
+  depth = @depth else return max(@width, @height)
+  @width + @height + depth - @worst() - max(max(@width, @height), depth)
 }
 
 spec fn goes_through(crate: Block, trolley: Int, door: Door, up: Axis, across: Axis) -> Bool {
-  up != across
-    and crate.length(across) < door.width
-    and crate.length(up) + trolley < door.height
-    and if door.depth is some(depth) { length_along(crate, up, across) < depth }
+  up != across and left_by(crate, trolley, door, up, across).worst() > 0
 }
 
 // The millimetres to spare are what's left of the opening by this crate, on this trolley.
 pub spec fn Passage.measures(self, crate: Block, trolley: Int) -> Bool {
-  @pose.up != @pose.across
-    and crate.length(@pose.across) + @spare_width == @door.width
-    and trolley + crate.length(@pose.up) + @spare_height == @door.height
-    and match @door.depth {
-      none => @spare_depth is none
-      some(depth) => @spare_depth is some(behind)
-        and length_along(crate, @pose.up, @pose.across) + behind == depth
-    }
+  @pose.up != @pose.across and @as_spare() == left_by(crate, trolley, @door, @pose.up, @pose.across)
 }
 
-// This way round is allowed, and no other that's allowed leaves more room. Tipping is allowed only
-// for a crate that needn't be kept upright, at a door that it won't pass upright.
-pub spec fn Passage.is_best(self, crate: Block, keeps_upright: Bool, trolley: Int) -> Bool {
+// Which way round is reported. It's one that's allowed, and no other that's allowed beats it.
+// Tipping is a risk, so it's allowed only for a crate that needn't be kept upright, at a door that
+// it won't pass upright.
+pub spec fn Passage.is_roomiest_way(self, crate: Block, keeps_upright: Bool, trolley: Int) -> Bool {
   fits_upright = goes_through(crate, trolley, @door, :height, :width)
     or goes_through(crate, trolley, @door, :height, :depth)
   may_tip = not keeps_upright and not fits_upright
   (may_tip or @pose.up == :height) and every up: Axis {
     every across: Axis {
       if up != across and (may_tip or up == :height) {
-        @door.width - crate.length(across) <= @spare()
-          or @door.height - trolley - crate.length(up) <= @spare()
-          or (@door.depth is some(depth) and depth - length_along(crate, up, across) <= @spare())
+        not left_by(crate, trolley, @door, up, across).beats(@as_spare())
       }
     }
   }
 }
 
-// What's to spare this way round in width, in height and in any depth.
-spec fn figures(
-  crate: Block,
-  trolley: Int,
-  door: Door,
-  up: Axis,
-  across: Axis,
-) -> (Int, Int, Int?) {
-  (
-    door.width - crate.length(across),
-    door.height - trolley - crate.length(up),
-    if door.depth is some(depth) { depth - length_along(crate, up, across) } else { none },
-  )
-}
-
-spec fn worst(of: (Int, Int, Int?)) -> Int { min(min(of.0, of.1), of.2 else of.0) }
-
-// What's left of three figures without the worst and the best, or else the better of two.
-spec fn second_worst(of: (Int, Int, Int?)) -> Int {
-  third = of.2 else return max(of.0, of.1)
-  of.0 + of.1 + third - worst(of) - max(max(of.0, of.1), third)
-}
-
-// If the door blocks the crate, no allowed way round that's as good on its worst figure is better
-// on its next worst. So a door is never blamed for several faults where such a way has just one.
-pub spec fn Passage.is_nearest_miss(self, crate: Block, keeps_upright: Bool, trolley: Int) -> Bool {
-  ours = (@spare_width, @spare_height, @spare_depth)
-  @fits() or every up: Axis {
-    every across: Axis {
-      theirs = figures(crate, trolley, @door, up, across)
-      if up != across and (up == :height or not keeps_upright) and worst(theirs) >= worst(ours) {
-        second_worst(theirs) <= second_worst(ours)
-      }
-    }
+// The worst figure comes first, since that's where the crate would jam. If it's blocked, the next
+// worst settles a tie, so that a door isn't blamed for two faults where another way has just one.
+// Any other tie goes to the way with more width to spare.
+spec fn Spare.beats(self, other: Spare) -> Bool {
+  if @worst() != other.worst() { return @worst() > other.worst() }
+  if @worst() <= 0 and @second_worst() != other.second_worst() {
+    return @second_worst() > other.second_worst()
   }
+
+  @width > other.width
 }
 
-fn attempt(crate: Block, trolley: Int, door: Door, pose: Pose) -> Passage {
-  spare_width = door.width - crate.length(pose.across)
-  spare_height = door.height - trolley - crate.length(pose.up)
-  spare_depth = door.depth.map(depth => depth - crate.length(pose.along))
-  Passage { door, pose, spare_width, spare_height, spare_depth }
-}
-
-fn Passage.next_worst(self) -> Int {
-  claim result == second_worst((@spare_width, @spare_height, @spare_depth))
-
-  (less, more) = (min(@spare_width, @spare_height), max(@spare_width, @spare_height))
-  if @spare_depth is some(behind) { behind.clamp(less, more) } else { more }
-}
-
-// The next worst figure counts only where the crate is blocked.
-fn Passage.rank(self) -> (Int, Int, Int) {
-  (@spare(), if @fits() { 0 } else { @next_worst() }, @spare_width)
-}
-
-fn roomier(take a: Passage, take b: Passage) -> Passage {
-  if b.rank() > a.rank() { b } else { a }
-}
-
-// The best way through a door, or the nearest miss.
+// The roomiest way through a door, or the nearest miss.
 fn pass(crate: Block, keeps_upright: Bool, trolley: Int, door: Door) -> Passage {
   spec fits_upright = any across: Axis { goes_through(crate, trolley, door, :height, across) }
   spec fits_somehow = any up: Axis {
@@ -168,8 +136,7 @@ fn pass(crate: Block, keeps_upright: Bool, trolley: Int, door: Door) -> Passage 
   claim if not result.fits() { not fits_upright and (keeps_upright or not fits_somehow) }
 
   claim result.door == door and result.measures(crate, trolley)
-  claim result.is_best(crate, keeps_upright, trolley)
-  claim result.is_nearest_miss(crate, keeps_upright, trolley)
+  claim result.is_roomiest_way(crate, keeps_upright, trolley)
 
   upright =
     roomier(attempt(crate, trolley, door, :end_first), attempt(crate, trolley, door, :front_first))
@@ -186,14 +153,49 @@ fn pass(crate: Block, keeps_upright: Bool, trolley: Int, door: Door) -> Passage 
   roomier(upright, roomier(on_end, flat))
 }
 
+fn attempt(crate: Block, trolley: Int, door: Door, pose: Pose) -> Passage {
+  claim result.door == door and result.pose == pose and result.measures(crate, trolley)
+
+  spare_width = door.width - crate.length(pose.across)
+  spare_height = door.height - trolley - crate.length(pose.up)
+  spare_depth = door.depth.map(depth => depth - crate.length(pose.along))
+  Passage { door, pose, spare_width, spare_height, spare_depth }
+}
+
+// Of two that tie, it's the first.
+fn roomier(take a: Passage, take b: Passage) -> Passage {
+  claim result == a or result == b
+  claim every other: Spare {
+    other.beats(result.as_spare()) == (other.beats(a.as_spare()) and other.beats(b.as_spare()))
+  }
+
+  if b.rank() > a.rank() { b } else { a }
+}
+
+// A way round that beats another has the higher rank.
+fn Passage.rank(self) -> (Int, Int, Int) {
+  (@spare(), if @fits() { 0 } else { @next_worst() }, @spare_width)
+}
+
+fn Passage.next_worst(self) -> Int {
+  claim result == @as_spare().second_worst()
+
+  (less, more) = (min(@spare_width, @spare_height), max(@spare_width, @spare_height))
+  behind = @spare_depth else return more
+
+  // The middle of the three figures is the depth if that's between the other two, and otherwise
+  // whichever of them is nearer to it.
+  behind.clamp(less, more)
+}
+
 pub fn travel(crate: Block, keeps_upright: Bool, route: Route) -> List<Passage> {
   claim result.size == route.doors.size
   claim every at, passage in result { passage.door == route.doors[at] }
   claim every passage in result {
-    passage.measures(crate, route.trolley) and passage.is_best(crate, keeps_upright, route.trolley)
+    passage.measures(crate, route.trolley)
+      and passage.is_roomiest_way(crate, keeps_upright, route.trolley)
   }
 
-  claim every passage in result { passage.is_nearest_miss(crate, keeps_upright, route.trolley) }
   claim if keeps_upright {
     every passage in result { passage.pose.up == :height }
   }
