@@ -1,7 +1,8 @@
 // What the registrar should know about a crate before it's built.
 import ./rules/block { Axis, Block, Face }
 import ./rules/choosing
-import ./rules/crate { Crate, Cushion }
+import ./rules/crate { Crate }
+import ./rules/cushioning { Cushion }
 import ./rules/design { Design, Door, Fragility, Object, Packing, Zone }
 import ./rules/doors { Passage }
 import ./rules/stance

@@ -83,7 +83,7 @@ test "pads that span under a quarter get a warning, and never where four would d
   seed: u32,
   packing: Packing,
 ) {
-  front = crate.cushion(object_for_few_pads(seed, packing, each(3, 8, 40)), packing, :front)
+  front = cushioning.cushion(object_for_few_pads(seed, packing, each(3, 8, 40)), packing, :front)
   if front.is_flagged() { return }
   (need, side) = (front.need, front.need.thickness)
   is_narrow = 2 * twice_enclosed(front.pads()) < need.face.area()
@@ -106,14 +106,14 @@ test "thinner pads are advised exactly when taking that advice can lift the flag
 ) {
   object = object_for_few_pads(seed, packing, each(2, 4, 8))
   is_flagged = Thickness.all.map(
-    thickness => crate.cushion(
+    thickness => cushioning.cushion(
       object,
       Packing { foam: packing.foam_for(:front), thickness },
       :front,
     ).is_flagged()
   )
   chosen = Int(packing.thickness_for(:front))
-  said = about_pads(crate.cushion(object, packing, :front))?.detail else ""
+  said = about_pads(cushioning.cushion(object, packing, :front))?.detail else ""
   expect said.contains("Thinner pads can be smaller")
     == (is_flagged[chosen] and is_flagged[..chosen].has(false))
 }
@@ -123,6 +123,6 @@ test "a face that's short of room is told of thinner pads, if they'd find it eno
   // 42.8.
   var object = plain_object(400, 300, 600, 40)
   object.add_zone(:front, Rect { x: 60, y: 40, width: 300, height: 520 })
-  expect about_pads(crate.cushion(object, Packing { foam: :polyethylene }, :front))?.detail
+  expect about_pads(cushioning.cushion(object, Packing { foam: :polyethylene }, :front))?.detail
     == "Polyethylene 35 needs 392 cm² to carry this weight, and room was found for only 360 cm². Thinner pads can be smaller."
 }

@@ -1,6 +1,7 @@
 // How figures and findings are put into words.
 import ./rules/block { Axis, Block, Face }
-import ./rules/crate { Crate, Cushion }
+import ./rules/crate { Crate }
+import ./rules/cushioning { Cushion }
 import ./rules/design { Hundredths, Turn }
 import ./rules/doors { Passage }
 import ./rules/foam { Rating }

@@ -1,6 +1,6 @@
 // Chooses each face's foam and thickness, for what the object can take.
 import ./block { Face }
-import ./crate
+import ./cushioning
 import ./design { Design, Fragility, Packing }
 import ./foam { Foam, Thickness }
 
@@ -9,7 +9,7 @@ pub data Trial { foam: Foam, thickness: Thickness, shock: Int, has_warning: Bool
 
 // There's none if the face would be flagged.
 pub fn trial(plan: Design, face: Face, kind: Foam, thickness: Thickness) -> Trial? {
-  spec by_hand = crate.cushion_of(plan.object, face, kind, thickness)
+  spec by_hand = cushioning.cushion_of(plan.object, face, kind, thickness)
   claim (result is none) == (by_hand.padding is :flagged(_))
   claim if result is some(it) {
     (it.foam, it.thickness) == (kind, thickness)
@@ -17,7 +17,7 @@ pub fn trial(plan: Design, face: Face, kind: Foam, thickness: Thickness) -> Tria
       and it.has_warning == (by_hand.is_lopsided() or by_hand.has_narrow_stance())
   }
 
-  tried = crate.cushion_of(plan.object, face, kind, thickness)
+  tried = cushioning.cushion_of(plan.object, face, kind, thickness)
   shock = try tried.shock(plan.route.drop)
   has_warning = tried.is_lopsided() or tried.has_narrow_stance()
   Trial { foam: kind, thickness, shock, has_warning }

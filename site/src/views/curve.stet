@@ -1,5 +1,5 @@
 // A foam's cushion curve, with the load on one face's pads marked on it.
-import ../rules/crate { Cushion }
+import ../rules/cushioning { Cushion }
 import ../rules/design { DropHeight, Fragility }
 import ../rules/foam { Rating }
 import ../words

@@ -5,7 +5,8 @@ import icons { Icon }
 import extra/data_table { Query, column }
 import ../drawing/frame { Frame }
 import ../exports
-import ../rules/crate { Crate, Cushion }
+import ../rules/crate { Crate }
+import ../rules/cushioning { Cushion }
 import ../rules/cutting { Cut }
 import ../words
 import ../workshop

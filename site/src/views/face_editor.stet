@@ -1,7 +1,7 @@
 // One face, on which untouchable areas are drawn and moved.
 import ../drawing/frame { Frame }
 import ../rules/block { Face }
-import ../rules/crate
+import ../rules/cushioning
 import ../rules/design { Object }
 import ../rules/marking { Drag }
 import ../rules/rect { Rect }
@@ -42,7 +42,7 @@ pub view FaceEditor(face: Face) {
 
   // The pads make way during a drag, but the design changes only when it ends.
   live object = dragged(workshop.plan.object, @drag)
-  live cushion = crate.cushion(@object, workshop.plan.packing, face)
+  live cushion = cushioning.cushion(@object, workshop.plan.packing, face)
   live fit = Frame(@cushion.need.face, picture_size, picture_size, margin)
 
   fn begin(pointer: PointerEvent) {

@@ -1,7 +1,7 @@
 // Flat drawings of the object's faces, with their pads and untouchable areas.
 import icons { Icon }
 import ../drawing/frame { Frame, Placed }
-import ../rules/crate { Cushion }
+import ../rules/cushioning { Cushion }
 import ../selection
 import ../workshop
 

@@ -1,6 +1,7 @@
 // The choice of foam, and what it does for each face.
 import ../findings
-import ../rules/crate { Crate, Cushion }
+import ../rules/crate { Crate }
+import ../rules/cushioning { Cushion }
 import ../rules/foam { Foam, Thickness }
 import ../selection
 import ../words
@@ -89,7 +90,7 @@ view FaceFoam(cushion: Cushion) {
     </select>
   </label>
   if cushion.is_flagged() {
-    if crate.foam_that_works(workshop.plan.object, workshop.plan.packing, cushion.face)
+    if cushioning.foam_that_works(workshop.plan.object, workshop.plan.packing, cushion.face)
         is some(kind) {
       <button class="primary" on.click={use_here(kind)}>"Use {kind.label} here"</button>
     } else {

@@ -2,7 +2,8 @@
 import fields
 import extra/data_table { column }
 import ../rules/block { Face }
-import ../rules/crate { Crate, Cushion }
+import ../rules/crate { Crate }
+import ../rules/cushioning { Cushion }
 import ../words
 
 data Row {

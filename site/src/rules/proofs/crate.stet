@@ -30,42 +30,13 @@ proof fn pad_is_harmless(
 }
 
 proof fn joining_keeps_placed(of: Cushion, object: Block, a: [Part], b: [Part]) {
-  claim if of.is_placed(object, a)
+  claim if is_placed(of, object, a)
       and every part in b { part.layer != :pads or part.face != of.face } {
-    of.is_placed(object, a + b)
+    is_placed(of, object, a + b)
   }
 
-  claim if of.is_placed(object, b)
+  claim if is_placed(of, object, b)
       and every part in a { part.layer != :pads or part.face != of.face } {
-    of.is_placed(object, a + b)
+    is_placed(of, object, a + b)
   }
-}
-
-proof fn deserved_flag_is_fair(of: Cushion, object: Object, packing: Packing) {
-  require of.is_for(object, packing)
-  claim of.is_judged_fairly(object)
-
-  :flagged(flag) = of.padding else return
-  prove every pads: List<Rect> {
-    if of.need.is_met_by(pads) {
-      flag is :too_heavy(_) and pads.size > 1 and of.need.zones.size > 0
-    }
-  } by {
-    padding.flag_is_needed(of.need, flag, pads)
-  }
-}
-
-spec fn layer_micrograms(of: [Part], layer: Layer) -> Int {
-  of.filter(part => part.layer == layer).sum(exact_micrograms)
-}
-
-proof fn layers_hold_every_part(of: [Part]) {
-  require every part in of { part.layer != :object }
-  claim of.sum(exact_micrograms)
-    == layer_micrograms(of, :pads)
-      + layer_micrograms(of, :inner_box)
-      + layer_micrograms(of, :insulation)
-      + layer_micrograms(of, :shell)
-      + layer_micrograms(of, :battens)
-      + layer_micrograms(of, :skids)
 }
