@@ -8,7 +8,7 @@ import ./rules/doors { Passage }
 import ./rules/stance
 import ./words
 
-part proofs/findings
+part all_clear, proofs/all_clear
 
 pub type Severity = danger | warning
 
@@ -25,16 +25,13 @@ spec fn is_spread(cushion: Cushion) -> Bool {
   cushion.padding is :padded(pads) and stance.spans_a_quarter(cushion.need.face, pads)
 }
 
-spec fn feels_too_much(cushion: Cushion, of: Crate) -> Bool {
-  cushion.shock(of.drop) is some(felt) and of.object.fragility is some(limit) and felt > limit
-}
-
+// A flagged face has no shock, so it's never within.
 spec fn is_within_fragility(cushion: Cushion, of: Crate) -> Bool {
   cushion.shock(of.drop) is some(felt) and if of.object.fragility is some(limit) { felt <= limit }
 }
 
 spec fn is_in_danger(cushion: Cushion, of: Crate) -> Bool {
-  cushion.padding is :flagged(_) or feels_too_much(cushion, of)
+  cushion.padding is :flagged(_) or not is_within_fragility(cushion, of)
 }
 
 // Every face is padded, steady and within any fragility, every door is passed upright with room for
@@ -94,51 +91,6 @@ pub fn about(of: Crate) -> List<Finding> {
   found.sorted_by(finding => Int(finding.severity))
 }
 
-// There's room for hands round a crate of this size, across the door and along the way through it.
-spec fn has_floor_for(door: Door, across: Int, along: Int) -> Bool {
-  across + 50 <= door.width and if door.depth is some(depth) { along + 50 <= depth }
-}
-
-// What the registrar takes from the all-clear, in terms of what she entered. The object rests on
-// pads that span a quarter of each face, her drop gives no face more than the object can take, and
-// the crate stands on its trolley through every door on the route.
-pub proof fn all_clear_is_true(plan: Design) {
-  claim if crate.build(plan) returns built and about(built) returns found and found.is_empty() {
-    outside = built.stack.outside
-    (width, depth) = (outside.length(:width), outside.length(:depth))
-    (every face: Face {
-      built.cushions[Int(face)].padding is :padded(pads)
-        and stance.spans_a_quarter(plan.object.block().outline(face), pads)
-        and built.cushions[Int(face)].shock(plan.route.drop) is some(felt)
-        and if plan.object.fragility is some(limit) { felt <= limit }
-    })
-      and every door in plan.route.doors {
-        (has_floor_for(door, width, depth) or has_floor_for(door, depth, width))
-          and plan.route.trolley + outside.length(:height) + 50 <= door.height
-      }
-  }
-}
-
-// If any foams and thicknesses would earn the all-clear, Choose for me earns it, doors and all.
-pub proof fn choice_earns_all_clear(plan: Design, by_hand: Packing) {
-  require plan.object.fragility is not none and choosing.have_same_casing(by_hand, plan.packing)
-  claim if crate.build(Design { ..plan, packing: by_hand }) returns theirs
-      and about(theirs) returns found_by_hand
-      and choosing.choose(plan) returns chosen
-      and crate.build(Design { ..plan, packing: chosen }) returns ours
-      and about(ours) returns found {
-    found.is_empty() or not found_by_hand.is_empty()
-  }
-
-  limit = plan.object.fragility else return
-  if crate.build(Design { ..plan, packing: by_hand }) returns theirs
-      and choosing.choose(plan) returns chosen
-      and crate.build(Design { ..plan, packing: chosen }) returns ours
-      and is_all_clear(theirs) {
-    choice_is_all_clear(plan, limit, by_hand, chosen, theirs, ours)
-  }
-}
-
 // Too much shock comes first, and doesn't hide a warning about the pads.
 pub fn about_face(cushion: Cushion, of: Crate) -> List<Finding> {
   claim result.is_empty() == (is_steady(cushion) and is_within_fragility(cushion, of))
@@ -152,7 +104,6 @@ pub fn about_face(cushion: Cushion, of: Crate) -> List<Finding> {
 }
 
 fn about_shock(cushion: Cushion, of: Crate) -> Finding? {
-  claim (result is none) == not feels_too_much(cushion, of)
   claim (result is none) == (cushion.padding is :flagged(_) or is_within_fragility(cushion, of))
   claim if result is some(it) { it.subject == :pads(cushion.face) and it.severity == :danger }
 
