@@ -24,6 +24,10 @@ const max_reach = 2 * max_length
 pub const min_fragility = 10
 pub const max_fragility = 200
 
+// The limits on a weight, in kilograms.
+pub const min_weight: Hundredths = 0.01
+pub const max_weight: Hundredths = 1000
+
 pub type Length = Int where min_length <= it <= max_length
 pub type Offset = Int where 0 <= it <= max_length
 pub type Position = Int where -max_reach <= it <= max_reach
@@ -32,7 +36,7 @@ pub type Opening = Int where min_opening <= it <= max_opening
 pub type DropHeight = Int where min_drop <= it <= max_drop
 pub type Fragility = Int where min_fragility <= it <= max_fragility
 pub type Hundredths = Decimal(2)
-pub type Kilograms = Hundredths where 0.01 <= it <= 1000
+pub type Kilograms = Hundredths where min_weight <= it <= max_weight
 
 // An untouchable area, measured from the bottom left corner of its face. It may run off any edge.
 pub data Zone is Json {

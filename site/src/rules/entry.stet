@@ -1,14 +1,30 @@
 // Reads what's typed or pasted into a field for a number. Nothing is dropped from it or converted,
 // so a figure that has a unit is refused.
-import ./design { Hundredths }
+import ./design { Hundredths, Kilograms, Offset, max_weight, min_weight }
 
-pub type Refusal = not_a_number | below(F64) | above(F64) | too_fine
+pub type Refusal = not_a_number | below(F64) | above(F64) | too_fine(places: Int) | off_every_face
 
 // `places` is how many digits may follow the decimal mark.
-pub data Limits { low: F64?, high: F64?, places: Int where 0 <= it <= 2 }
+data Limits { low: F64?, high: F64?, places: Int where 0 <= it <= 2 }
 
-// Returns none for a blank.
-pub fn read(typed: Str, limits: Limits) -> Hundredths? {
+// Each of these readers returns none for a blank.
+pub fn read_weight(typed: Str) -> Kilograms? {
+  Kilograms(try read(typed, Limits { low: F64(min_weight), high: F64(max_weight), places: 2 }))
+}
+
+pub fn read_whole(typed: Str, low: Int? = none, high: Int? = none) -> Int? {
+  limits = Limits { low: low.map(it => F64(it)), high: high.map(it => F64(it)), places: 0 }
+
+  // Any decimals have been refused, so nothing is rounded here.
+  (try read(typed, limits)).to_int(:down)
+}
+
+// Where an area starts. A turn can leave one before its face, but such a place can't be typed.
+pub fn read_place(typed: Str) -> Offset? {
+  Offset.of(try read_whole(typed)) else fail Refusal.off_every_face
+}
+
+fn read(typed: Str, limits: Limits) -> Hundredths? {
   text = narrowed(typed)
   if text.is_blank() { return none }
   (whole, decimals) = split(text.trim()) else fail Refusal.not_a_number
@@ -16,7 +32,7 @@ pub fn read(typed: Str, limits: Limits) -> Hundredths? {
   number = spelled.to_float() else fail Refusal.not_a_number
   if limits.low is some(low) and number < low { fail Refusal.below(low) }
   if limits.high is some(high) and number > high { fail Refusal.above(high) }
-  if decimals.size > limits.places { fail Refusal.too_fine }
+  if decimals.size > limits.places { fail Refusal.too_fine(limits.places) }
   Hundredths.read(spelled) else fail Refusal.not_a_number
 }
 

@@ -54,9 +54,9 @@ test "wide digits and spaces that don't break are read" {
 }
 
 test "nothing is rounded, and a point that may be grouping thousands isn't read" {
-  expect read("150.5", lengths) fails Refusal.too_fine
-  expect read("1.234", any_weight) fails Refusal.too_fine
-  expect read("1.000", Limits { ..lengths, low: 0.0 }) fails Refusal.too_fine
+  expect read("150.5", lengths) fails Refusal.too_fine(0)
+  expect read("1.234", any_weight) fails Refusal.too_fine(2)
+  expect read("1.000", Limits { ..lengths, low: 0.0 }) fails Refusal.too_fine(0)
 }
 
 expect read(" ", lengths) is none

@@ -1,10 +1,9 @@
 // The object's size and weight, and how it lies.
 import icons { Icon }
 import ../rules/design { Sketch, max_fragility, max_length, min_fragility, min_length }
-import ../rules/entry { Limits }
 import ../rules/turning
 import ../workshop { change }
-import ./number_field { NumberField, WholeField }
+import ./number_field { WeightField, WholeField }
 import ./zones { Zones }
 
 table sketch_label(sketch: Sketch) -> Str {
@@ -30,45 +29,32 @@ pub view ObjectStep() {
         }
       </select>
     </label>
-    <label>
-      "Width, mm"
-      <WholeField
-        label="Width, mm"
-        low={min_length}
-        high={max_length}
-        shown={@object.width}
-        on.change={change(it => it.object.width = value)}
-      />
-    </label>
-    <label>
-      "Depth, mm"
-      <WholeField
-        label="Depth, mm"
-        low={min_length}
-        high={max_length}
-        shown={@object.depth}
-        on.change={change(it => it.object.depth = value)}
-      />
-    </label>
-    <label>
-      "Height, mm"
-      <WholeField
-        label="Height, mm"
-        low={min_length}
-        high={max_length}
-        shown={@object.height}
-        on.change={change(it => it.object.height = value)}
-      />
-    </label>
-    <label>
-      "Weight, kg"
-      <NumberField
-        label="Weight, kg"
-        limits={Limits { low: 0.01, high: 1000.0, places: 2 }}
-        shown="{@object.weight}"
-        on.change={if value is some(weight) { change(it => it.object.weight = weight) }}
-      />
-    </label>
+    <WholeField
+      label="Width, mm"
+      low={min_length}
+      high={max_length}
+      shown={@object.width}
+      on.change={change(it => it.object.width = value)}
+    />
+    <WholeField
+      label="Depth, mm"
+      low={min_length}
+      high={max_length}
+      shown={@object.depth}
+      on.change={change(it => it.object.depth = value)}
+    />
+    <WholeField
+      label="Height, mm"
+      low={min_length}
+      high={max_length}
+      shown={@object.height}
+      on.change={change(it => it.object.height = value)}
+    />
+    <WeightField
+      label="Weight, kg"
+      shown={@object.weight}
+      on.change={change(it => it.object.weight = value)}
+    />
   </div>
   <div class="explained screen-only">
     <button
@@ -87,19 +73,17 @@ pub view ObjectStep() {
     </small>
   </div>
   <div class="explained">
-    <label class="beside">
-      "Fragility, G"
-      <WholeField
-        label="Fragility, G"
-        placeholder="None"
-        aria-describedby="fragility-samples"
-        low={min_fragility}
-        high={max_fragility}
-        shown={@object.fragility}
-        on.change={change(it => it.object.fragility = value)}
-        on.clear={change(it => it.object.fragility = none)}
-      />
-    </label>
+    <WholeField
+      label="Fragility, G"
+      caption={:before}
+      placeholder="None"
+      aria-describedby="fragility-samples"
+      low={min_fragility}
+      high={max_fragility}
+      shown={@object.fragility}
+      on.change={change(it => it.object.fragility = value)}
+      on.clear={change(it => it.object.fragility = none)}
+    />
     <small id="fragility-samples" class="muted">
       "The most shock that it can take. Sample figures: 25 for very fragile, 50 for fragile, 85 for sturdy."
     </small>

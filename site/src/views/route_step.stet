@@ -39,26 +39,22 @@ pub view RouteStep() {
     <button on.click={workshop.change(it => it.route.add_door())}>
       <Icon name={icons.plus}/>"Add a door"
     </button>
-    <label class="beside">
-      "Trolley height, mm"
-      <WholeField
-        label="Trolley height, mm"
-        low={0}
-        high={max_length}
-        shown={@route.trolley}
-        on.change={workshop.change(it => it.route.trolley = value)}
-      />
-    </label>
-    <label class="beside">
-      "Drop height, mm"
-      <WholeField
-        label="Drop height, mm"
-        low={min_drop}
-        high={max_drop}
-        shown={@route.drop}
-        on.change={workshop.change(it => it.route.drop = value)}
-      />
-    </label>
+    <WholeField
+      label="Trolley height, mm"
+      caption={:before}
+      low={0}
+      high={max_length}
+      shown={@route.trolley}
+      on.change={workshop.change(it => it.route.trolley = value)}
+    />
+    <WholeField
+      label="Drop height, mm"
+      caption={:before}
+      low={min_drop}
+      high={max_drop}
+      shown={@route.drop}
+      on.change={workshop.change(it => it.route.drop = value)}
+    />
   </div>
 }
 
@@ -83,38 +79,32 @@ view DoorFields(door: Door) {
       on.change={change(door.id, it => it.name = value)}
     />
     <div>
-      <label class="beside">
-        <WholeField
-          label="Width of {door.title()}"
-          low={min_opening}
-          high={max_opening}
-          shown={door.width}
-          on.change={change(door.id, it => it.width = value)}
-        />
-        "wide"
-      </label>
-      <label class="beside">
-        <WholeField
-          label="Height of {door.title()}"
-          low={min_opening}
-          high={max_opening}
-          shown={door.height}
-          on.change={change(door.id, it => it.height = value)}
-        />
-        "high"
-      </label>
-      <label class="beside">
-        <WholeField
-          label="Depth of {door.title()}"
-          placeholder="No limit"
-          low={min_opening}
-          high={max_opening}
-          shown={door.depth}
-          on.change={change(door.id, it => it.depth = value)}
-          on.clear={change(door.id, it => it.depth = none)}
-        />
-        "deep"
-      </label>
+      <WholeField
+        label="Width of {door.title()}"
+        caption={:after("wide")}
+        low={min_opening}
+        high={max_opening}
+        shown={door.width}
+        on.change={change(door.id, it => it.width = value)}
+      />
+      <WholeField
+        label="Height of {door.title()}"
+        caption={:after("high")}
+        low={min_opening}
+        high={max_opening}
+        shown={door.height}
+        on.change={change(door.id, it => it.height = value)}
+      />
+      <WholeField
+        label="Depth of {door.title()}"
+        caption={:after("deep")}
+        placeholder="No limit"
+        low={min_opening}
+        high={max_opening}
+        shown={door.depth}
+        on.change={change(door.id, it => it.depth = value)}
+        on.clear={change(door.id, it => it.depth = none)}
+      />
       <button class="ghost icon" aria-label="Remove {door.title()}" on.click={remove()}>
         <Icon name={icons.x}/>
       </button>

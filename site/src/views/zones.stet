@@ -1,13 +1,12 @@
 // The object's untouchable areas, a face at a time.
 import icons { Icon }
-import widgets/toasts
-import ../rules/design { Offset, Position, Zone, max_length, max_zones }
+import ../rules/design { Zone, max_length, max_zones }
 import ../rules/rect { Rect }
 import ../selection
 import ../workshop
 import ./face_editor { FaceEditor }
 import ./faces { FacePicker }
-import ./number_field { WholeField }
+import ./number_field { PlaceField, WholeField }
 
 pub view Zones() {
   live face = selection.face
@@ -74,42 +73,22 @@ view ZoneFields(zone: Zone, number: Int) {
       </button>
     </header>
     <div class="fields">
-      <PlaceField label="Across" at={zone.x} on.move={change(zone.id, it => it.x = value)}/>
-      <PlaceField label="Up" at={zone.y} on.move={change(zone.id, it => it.y = value)}/>
-      <label>
-        "Wide"
-        <WholeField
-          label="Wide"
-          low={1}
-          high={max_length}
-          shown={zone.width}
-          on.change={change(zone.id, it => it.width = value)}
-        />
-      </label>
-      <label>
-        "High"
-        <WholeField
-          label="High"
-          low={1}
-          high={max_length}
-          shown={zone.height}
-          on.change={change(zone.id, it => it.height = value)}
-        />
-      </label>
+      <PlaceField label="Across" shown={zone.x} on.change={change(zone.id, it => it.x = value)}/>
+      <PlaceField label="Up" shown={zone.y} on.change={change(zone.id, it => it.y = value)}/>
+      <WholeField
+        label="Wide"
+        low={1}
+        high={max_length}
+        shown={zone.width}
+        on.change={change(zone.id, it => it.width = value)}
+      />
+      <WholeField
+        label="High"
+        low={1}
+        high={max_length}
+        shown={zone.height}
+        on.change={change(zone.id, it => it.height = value)}
+      />
     </div>
   </div>
-}
-
-// It shows wherever a turn has left an area, but takes only a place that could be on a face.
-view PlaceField(label: Str, at: Position, on.move: Offset) {
-  fn take_entry(typed: Int) {
-    place = Offset.of(typed)
-      else return toasts.show("{label}: Value must be from 0 to {max_length}.", kind: :error)
-    on.move(place)
-  }
-
-  <label>
-    {label}
-    <WholeField label={label} shown={at} on.change={take_entry(value)}/>
-  </label>
 }
