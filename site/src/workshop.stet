@@ -3,7 +3,7 @@ import storage
 import extra/undo
 import ./examples
 import ./rules/crate
-import ./rules/design { Design }
+import ./rules/design { Design, Door, Zone }
 
 const max_set_aside = 10
 
@@ -29,6 +29,19 @@ pub fn change(make_change: fn(edit Design)) {
   if changed == @plan { return }
   @history.record(@plan)
   @store.set(changed)
+}
+
+pub fn change_zone(id: u32, make_change: fn(edit Zone)) {
+  change(it => change_first(edit it.object.zones, zone => zone.id == id, make_change))
+}
+
+pub fn change_door(id: u32, make_change: fn(edit Door)) {
+  change(it => change_first(edit it.route.doors, door => door.id == id, make_change))
+}
+
+// Does nothing if the item has gone, as when another tab has removed it.
+fn change_first<T>(edit items: List<T>, is_wanted: fn(T) -> Bool, make_change: fn(edit T)) {
+  if edit items.first_where(is_wanted) is some(item) { make_change(edit item) }
 }
 
 pub fn replace_with(chosen: Design) {

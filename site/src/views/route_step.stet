@@ -2,7 +2,7 @@
 import icons { Icon }
 import extra/sortable { Sortable }
 import ../rules/design { Door, max_drop, max_length, max_opening, min_drop, min_opening }
-import ../workshop
+import ../workshop { change_door }
 import ./doorway { Doorways }
 import ./number_field { WholeField }
 
@@ -58,14 +58,6 @@ pub view RouteStep() {
   </div>
 }
 
-fn change(id: u32, make_change: fn(edit Door)) {
-  workshop.change(it => {
-    if edit it.route.doors.first_where(other => other.id == id) is some(door) {
-      make_change(edit door)
-    }
-  })
-}
-
 view DoorFields(door: Door) {
   fn remove() {
     workshop.change(it => it.route.doors.retain(other => other.id != door.id))
@@ -76,7 +68,7 @@ view DoorFields(door: Door) {
       aria-label="Name of {door.title()}"
       placeholder={door.title()}
       value={door.name}
-      on.change={change(door.id, it => it.name = value)}
+      on.change={change_door(door.id, it => it.name = value)}
     />
     <div>
       <WholeField
@@ -85,7 +77,7 @@ view DoorFields(door: Door) {
         low={min_opening}
         high={max_opening}
         shown={door.width}
-        on.change={change(door.id, it => it.width = value)}
+        on.change={change_door(door.id, it => it.width = value)}
       />
       <WholeField
         label="Height of {door.title()}"
@@ -93,7 +85,7 @@ view DoorFields(door: Door) {
         low={min_opening}
         high={max_opening}
         shown={door.height}
-        on.change={change(door.id, it => it.height = value)}
+        on.change={change_door(door.id, it => it.height = value)}
       />
       <WholeField
         label="Depth of {door.title()}"
@@ -102,8 +94,8 @@ view DoorFields(door: Door) {
         low={min_opening}
         high={max_opening}
         shown={door.depth}
-        on.change={change(door.id, it => it.depth = value)}
-        on.clear={change(door.id, it => it.depth = none)}
+        on.change={change_door(door.id, it => it.depth = value)}
+        on.clear={change_door(door.id, it => it.depth = none)}
       />
       <button class="ghost icon" aria-label="Remove {door.title()}" on.click={remove()}>
         <Icon name={icons.x}/>

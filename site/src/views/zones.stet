@@ -3,7 +3,7 @@ import icons { Icon }
 import ../rules/design { Zone, max_length, max_zones }
 import ../rules/rect { Rect }
 import ../selection
-import ../workshop
+import ../workshop { change_zone }
 import ./face_editor { FaceEditor }
 import ./faces { FacePicker }
 import ./number_field { PlaceField, WholeField }
@@ -46,14 +46,6 @@ pub view Zones() {
   </div>
 }
 
-fn change(id: u32, make_change: fn(edit Zone)) {
-  workshop.change(it => {
-    if edit it.object.zones.first_where(other => other.id == id) is some(zone) {
-      make_change(edit zone)
-    }
-  })
-}
-
 view ZoneFields(zone: Zone, number: Int) {
   fn remove() {
     workshop.change(it => it.object.zones.retain(other => other.id != zone.id))
@@ -66,28 +58,32 @@ view ZoneFields(zone: Zone, number: Int) {
         aria-label="Name of area {number}"
         placeholder="What's here?"
         value={zone.name}
-        on.change={change(zone.id, it => it.name = value)}
+        on.change={change_zone(zone.id, it => it.name = value)}
       />
       <button class="ghost icon" aria-label="Remove {zone.title()}" on.click={remove()}>
         <Icon name={icons.x}/>
       </button>
     </header>
     <div class="fields">
-      <PlaceField label="Across" shown={zone.x} on.change={change(zone.id, it => it.x = value)}/>
-      <PlaceField label="Up" shown={zone.y} on.change={change(zone.id, it => it.y = value)}/>
+      <PlaceField
+        label="Across"
+        shown={zone.x}
+        on.change={change_zone(zone.id, it => it.x = value)}
+      />
+      <PlaceField label="Up" shown={zone.y} on.change={change_zone(zone.id, it => it.y = value)}/>
       <WholeField
         label="Wide"
         low={1}
         high={max_length}
         shown={zone.width}
-        on.change={change(zone.id, it => it.width = value)}
+        on.change={change_zone(zone.id, it => it.width = value)}
       />
       <WholeField
         label="High"
         low={1}
         high={max_length}
         shown={zone.height}
-        on.change={change(zone.id, it => it.height = value)}
+        on.change={change_zone(zone.id, it => it.height = value)}
       />
     </div>
   </div>
