@@ -10,8 +10,7 @@ import ../rules/cushioning { Cushion }
 import ../rules/cutting { Cut }
 import ../words
 import ../workshop
-import ./face_editor { EdgeLabels }
-import ./faces { FaceMap }
+import ./faces { EdgeLabels, FaceMap }
 
 data Row { id: Int, layer: Text, faces: Text, count: Int, length: Int, width: Int, thickness: Int }
 pub Row is fields.Fields

@@ -6,6 +6,7 @@ import ../examples
 import ../helpers {
   area_measurements, go_to, open_example, open_phone, store_design, stored_design,
 }
+import ../rules/rect { Rect }
 import ../selection { Step }
 
 with test_tabs

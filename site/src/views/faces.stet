@@ -1,8 +1,11 @@
 // Flat drawings of the object's faces, with their pads and untouchable areas.
 import icons { Icon }
 import ../drawing/frame { Frame, Placed }
+import ../rules/block { Face }
 import ../rules/cushioning { Cushion }
+import ../rules/rect { Rect }
 import ../selection
+import ../words
 import ../workshop
 
 pub view Area(at: Placed, ...rect) {
@@ -15,6 +18,28 @@ pub view FaceMap(cushion: Cushion, fit: Frame) {
   for at, pad in cushion.pads() key at {
     <Area class="facet pad paint-{cushion.foam.name}" at={fit.place(pad)}/>
   }
+}
+
+// The faces that meet the left and the bottom edges of this one's drawing.
+table neighbours(face: Face) -> (Face, Face) {
+  :front  => (:left, :bottom)
+  :back   => (:right, :bottom)
+  :left   => (:back, :bottom)
+  :right  => (:front, :bottom)
+  :top    => (:left, :front)
+  :bottom => (:left, :back)
+}
+
+pub view EdgeLabels(face: Face, outline: Rect, fit: Frame) {
+  (left, below) = neighbours(face)
+  at = fit.place(outline)
+
+  <text class="note" x={at.middle_x()} y={at.y + at.height + 15.0}>
+    "{below.name} edge, {words.mm(outline.width)}"
+  </text>
+  <text class="note" transform="translate({at.x - 7.0} {at.middle_y()}) rotate(-90)">
+    "{left.name} edge, {words.mm(outline.height)}"
+  </text>
 }
 
 pub view FacePicker() {

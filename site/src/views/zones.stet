@@ -25,7 +25,7 @@ pub view Zones() {
   </hgroup>
   <FacePicker/>
   <div class="halves">
-    <FaceEditor key={@face} face={@face}/>
+    <FaceEditor face={@face}/>
     <div class="zones" tabindex="-1">
       for at, zone in @zones { <ZoneFields zone={zone} number={at + 1}/> }
       if @zones.is_empty() {
