@@ -17,9 +17,9 @@ pub data Spot { x: F64, y: F64 }
 // Which two sides of the crate are toward the camera.
 pub data Facing { sees_right: Bool, sees_front: Bool }
 
-// At a turn of 0 degrees the camera is at the front, and at 90 it's at the right.
-pub fn Facing.at(turn: F64) -> Facing {
-  Facing { sees_right: radians(turn).sin() >= 0.0, sees_front: radians(turn).cos() >= 0.0 }
+// At a bearing of 0 degrees the camera is at the front, and at 90 it's at the right.
+pub fn Facing.at(bearing: F64) -> Facing {
+  Facing { sees_right: radians(bearing).sin() >= 0.0, sees_front: radians(bearing).cos() >= 0.0 }
 }
 
 pub fn Facing.shows(self, face: Face) -> Bool {
@@ -45,13 +45,13 @@ fn flipped(span: Span) -> Span { Span { from: -span.to, to: -span.from } }
 
 pub type Camera { pub readonly facing: Facing, pub readonly scale: F64, bounds: Block, angle: F64 }
 
-// The scale fits the crate at any turn, so that it doesn't swell and shrink as it's turned.
-pub fn Camera.new(outside: Block, turn: F64) -> Camera {
+// The scale fits the crate at any bearing, so that it doesn't swell and shrink as it's turned.
+pub fn Camera.new(outside: Block, bearing: F64) -> Camera {
   diagonal = F64(outside.x.length()).hypot(F64(outside.y.length()))
   height = F64(outside.z.length()) * pitch.cos() + diagonal * pitch.sin()
   scale = min((picture_width - 2.0 * margin) / diagonal, (picture_height - margin) / height)
-  facing = Facing.at(turn)
-  Camera { facing, scale, bounds: facing.mirror(outside), angle: radians(turn) }
+  facing = Facing.at(bearing)
+  Camera { facing, scale, bounds: facing.mirror(outside), angle: radians(bearing) }
 }
 
 // Where a point of a mirrored block is in the picture.

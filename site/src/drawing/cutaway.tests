@@ -36,13 +36,14 @@ fn breadth(drawn: [Shape], eye: Camera) -> (F64, F64) {
 }
 
 test "seen square on, each side's pads are drawn as far across as its plan says" {
-  (face, turn) = each((Face.front, 0.0), (Face.right, 90.0), (Face.back, 180.0), (Face.left, -90.0))
+  (face, bearing) =
+    each((Face.front, 0.0), (Face.right, 90.0), (Face.back, 180.0), (Face.left, -90.0))
 
   // An untouchable strip down the left keeps the layout from being its own mirror image.
   var plan = examples.clock
   plan.object.add_zone(face, Rect { x: 0, y: 0, width: 40, height: 640 })
   built = crate.build(plan)
-  eye = Camera(built.stack.outside, turn)
+  eye = Camera(built.stack.outside, bearing)
   (edge, _) = breadth(object_shapes(built.object, eye), eye)
 
   drawn = far_to_near(built, eye.facing)

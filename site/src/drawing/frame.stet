@@ -19,12 +19,12 @@ pub fn Frame.new(subject: Rect, width: F64, height: F64, margin: F64) -> Frame {
   Frame { scale, left, bottom }
 }
 
-pub fn Frame.place(self, area: Rect) -> Placed {
+pub fn Frame.place(self, shape: Rect) -> Placed {
   Placed {
-    x: @left + F64(area.x) * @scale,
-    y: @bottom - F64(area.top()) * @scale,
-    width: F64(area.width) * @scale,
-    height: F64(area.height) * @scale,
+    x: @left + F64(shape.x) * @scale,
+    y: @bottom - F64(shape.top()) * @scale,
+    width: F64(shape.width) * @scale,
+    height: F64(shape.height) * @scale,
   }
 }
 

@@ -13,7 +13,7 @@ proof fn best_pair_is_as_good(
   require theirs.face == ours.face
   require theirs.follows_its_pair(plan.object, by_hand)
     and ours.follows_its_pair(plan.object, chosen)
-  require choosing.is_best(
+  require choosing.is_preferred_pair(
     plan,
     limit,
     ours.face,
@@ -58,7 +58,12 @@ proof fn choice_is_all_clear(
 ) {
   require plan.object.fragility == limit and choosing.have_same_casing(by_hand, chosen)
   require every face: Face {
-    choosing.is_best(plan, limit, face, (chosen.foam_for(face), chosen.thickness_for(face)))
+    choosing.is_preferred_pair(
+      plan,
+      limit,
+      face,
+      (chosen.foam_for(face), chosen.thickness_for(face)),
+    )
   }
 
   require is_built_with(theirs, plan, by_hand) and is_built_with(ours, plan, chosen)

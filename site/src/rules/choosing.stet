@@ -56,7 +56,12 @@ pub spec fn Trial.beats(self, other: Trial, limit: Fragility) -> Bool {
 }
 
 // None of the sixteen pairs beats this one. If they're all flagged, it's the one that the face had.
-pub spec fn is_best(plan: Design, limit: Fragility, face: Face, pair: (Foam, Thickness)) -> Bool {
+pub spec fn is_preferred_pair(
+  plan: Design,
+  limit: Fragility,
+  face: Face,
+  pair: (Foam, Thickness),
+) -> Bool {
   chosen = trial(plan, face, pair.0, pair.1)
   (chosen is not none or pair == (plan.packing.foam_for(face), plan.packing.thickness_for(face)))
     and every kind: Foam {
@@ -76,7 +81,7 @@ fn Trial.rank(self, limit: Fragility) -> (Int, Int, Int, Int) {
 }
 
 fn pair_for(plan: Design, limit: Fragility, face: Face) -> (Foam, Thickness) {
-  claim is_best(plan, limit, face, result)
+  claim is_preferred_pair(plan, limit, face, result)
 
   best = trials(plan, face).min_by(it => it.rank(limit))
     else return (plan.packing.foam_for(face), plan.packing.thickness_for(face))
@@ -120,7 +125,7 @@ pub fn choose(plan: Design) -> Packing {
   claim match plan.object.fragility {
     none => identical(result, plan.packing)
     some(limit) => every face: Face {
-      is_best(plan, limit, face, (result.foam_for(face), result.thickness_for(face)))
+      is_preferred_pair(plan, limit, face, (result.foam_for(face), result.thickness_for(face)))
     }
   }
 

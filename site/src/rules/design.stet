@@ -152,7 +152,7 @@ pub fn Packing.foam_for(self, face: Face) -> Foam {
   @face_foams.get(face) else @foam
 }
 
-pub fn Packing.use_everywhere(edit self, kind: Foam) {
+pub fn Packing.use_foam_everywhere(edit self, kind: Foam) {
   claim every face: Face { @foam_for(face) == kind }
 
   @foam = kind

@@ -6,17 +6,18 @@ import ../rules/design { Sketch }
 import ./sketches
 
 pub view Cutaway(of: Crate) {
-  var turn = 32.0
+  // Where the camera stands, in degrees. The page calls it "Turn".
+  var bearing = 32.0
   var opening = 88
   var is_dragging = false
 
-  live facing = Facing.at(@turn)
+  live facing = Facing.at(@bearing)
   live solids = cutaway.far_to_near(of, @facing)
-  live eye = Camera(of.stack.outside, @turn)
+  live eye = Camera(of.stack.outside, @bearing)
 
-  fn turn_by(degrees: F64) {
-    turned = @turn + degrees
-    @turn = turned - 360.0 * (turned / 360.0).round()
+  fn swing_by(degrees: F64) {
+    swung = @bearing + degrees
+    @bearing = swung - 360.0 * (swung / 360.0).round()
   }
 
   <figure class="cutaway holds-{of.object.sketch.name}">
@@ -25,7 +26,7 @@ pub view Cutaway(of: Crate) {
       role="img"
       aria-label="A cutaway of the crate"
       on.pointerdown={@is_dragging = event.button == 0}
-      on.pointermove={if @is_dragging { turn_by(-event.dx / 2.0) }}
+      on.pointermove={if @is_dragging { swing_by(-event.dx / 2.0) }}
       on.pointerup={@is_dragging = false}
       on.pointercancel={@is_dragging = false}
     >
@@ -36,7 +37,9 @@ pub view Cutaway(of: Crate) {
     </svg>
     <div class="sliders">
       <label>"Cut open" <input type="range" min="0" max="100" value={edit @opening}/></label>
-      <label>"Turn" <input type="range" min="-180" max="180" step="any" value={edit @turn}/></label>
+      <label>
+        "Turn" <input type="range" min="-180" max="180" step="any" value={edit @bearing}/>
+      </label>
     </div>
   </figure>
 }

@@ -5,7 +5,7 @@ import ../rules/crate { Crate }
 import ../rules/doors { Passage }
 import ../rules/rect { Rect }
 import ../words
-import ./faces { Area }
+import ./rectangle { Rectangle }
 
 const picture_size = 140.0
 
@@ -60,10 +60,10 @@ view Doorway(passage: Passage, seen: Rect, fit: Frame) {
   at = fit.place(seen)
 
   <svg viewBox="0 0 {picture_size} {picture_size}" aria-hidden="true">
-    <Area class="opening" at={fit.place(centred(passage.door.width, passage.door.height))}/>
-    <Area class="trolley" at={fit.place(centred(seen.width * 3 / 4, seen.y))}/>
-    <Area class="facet paint-pine" at={at}/>
-    <Area class="jamb" at={fit.place(centred(passage.door.width, passage.door.height))}/>
+    <Rectangle class="opening" at={fit.place(centred(passage.door.width, passage.door.height))}/>
+    <Rectangle class="trolley" at={fit.place(centred(seen.width * 3 / 4, seen.y))}/>
+    <Rectangle class="facet paint-pine" at={at}/>
+    <Rectangle class="jamb" at={fit.place(centred(passage.door.width, passage.door.height))}/>
     <text x={at.middle_x()} y={at.middle_y() + 4.0}>
       {arrows(passage.pose.up, passage.pose.across)}
     </text>

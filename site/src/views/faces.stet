@@ -1,22 +1,19 @@
 // Flat drawings of the object's faces, with their pads and untouchable areas.
 import icons { Icon }
-import ../drawing/frame { Frame, Placed }
+import ../drawing/frame { Frame }
 import ../rules/block { Face }
 import ../rules/cushioning { Cushion }
 import ../rules/rect { Rect }
 import ../selection
 import ../words
 import ../workshop
-
-pub view Area(at: Placed, ...rect) {
-  <rect x={at.x} y={at.y} width={at.width} height={at.height} .../>
-}
+import ./rectangle { Rectangle }
 
 pub view FaceMap(cushion: Cushion, fit: Frame) {
-  <Area class="face" class.flagged={cushion.is_flagged()} at={fit.place(cushion.need.face)}/>
-  for at, zone in cushion.need.zones key at { <Area class="paint-zone" at={fit.place(zone)}/> }
+  <Rectangle class="face" class.flagged={cushion.is_flagged()} at={fit.place(cushion.need.face)}/>
+  for at, zone in cushion.need.zones key at { <Rectangle class="paint-zone" at={fit.place(zone)}/> }
   for at, pad in cushion.pads() key at {
-    <Area class="facet pad paint-{cushion.foam.name}" at={fit.place(pad)}/>
+    <Rectangle class="facet pad paint-{cushion.foam.name}" at={fit.place(pad)}/>
   }
 }
 

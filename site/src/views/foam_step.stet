@@ -21,7 +21,7 @@ pub view FoamStep() {
     legend="Foam, and the load that it works under"
     items={Foam.all}
     chosen={@packing.foam}
-    on.choose={change(it => it.packing.use_everywhere(value))}
+    on.choose={change(it => it.packing.use_foam_everywhere(value))}
   >
     view card(kind) {
       <b><i class="swatch paint-{kind.name}"></i>{kind.label}</b>
